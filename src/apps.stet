@@ -1,0 +1,31 @@
+// The routes for applications and their rules.
+import json { Json }
+import server/http { Request, Response, SignedIn }
+import server/verbs { Verbs }
+import ./note_rules { Rule, Rules }
+import ./state { database, App, Name }
+
+pub fn add_routes(edit router: http.Router<Text>) { router.write("PUT /apps/:app", set_rules) }
+
+data AppView is Json { name: Text, rules: List<Rule>, rules_version: Int }
+
+fn view(name: Str, app: App) -> AppView {
+  AppView { name, rules: app.rules, rules_version: app.rules_version }
+}
+
+data NewRules is Json { rules: Rules }
+
+// This also adds the application, if it's new.
+fn set_rules(caller: SignedIn<Text>, request: Request, app: Name, new: NewRules) -> Response {
+  database.write(request, caller, (state, _) => {
+    saved = with_rules(state.apps.get(app), new.rules)
+    state.apps.put(app, saved)
+    http.json_of(200, view(app, saved))
+  })
+}
+
+// The same rules keep their version, so that sending them again doesn't turn away an upload.
+fn with_rules(current: App?, rules: Rules) -> App {
+  app = current else return App { rules, rules_version: 1 }
+  if app.rules == rules { app } else { App { rules, rules_version: app.rules_version + 1 } }
+}

@@ -1,0 +1,15 @@
+// The rules that say which of an application's notes are stripped.
+import json { Json }
+
+// A name that a note's entry has room for. A rule with any other would never match, and would
+// leave a secret in place without telling anyone.
+pub type Owner = Text
+  where 1 <= it.size <= 32 and not it.has(0), "must have 1 to 32 bytes, and no NUL"
+
+// A part that's left out matches any note.
+pub data Rule { owner: Owner? = none, note_type: u32? = none }
+  where owner is not none or note_type is not none, "needs an owner, a type or both"
+
+pub Rule is Json { note_type as "type" }
+
+pub type Rules = List<Rule> where it.size <= 200, "can't have more than 200 rules"

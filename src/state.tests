@@ -1,0 +1,19 @@
+// These tests break each rule in `State.rules` on purpose. The routes never do, so nothing else
+// would notice if a rule were weakened or removed.
+import ./note_rules { Rule }
+
+// Returns whether the rules allow this edit to a State that has one application.
+fn is_allowed(make_edit: fn(edit State)) -> Bool {
+  var before = State {}
+  before.apps.put("editor", App { rules: [Rule { note_type: 6 }], rules_version: 2 })
+  var after = copy before, tx = saved_state.fake_tx("ann", Moment.epoch())
+  make_edit(edit after)
+  saved_state.run_rules(before, after, edit tx)
+  tx.broken_rule is none
+}
+
+test "new rules get a new version" {
+  expect is_allowed(state => state.apps.put("editor", App { rules: [], rules_version: 3 }))
+  expect not is_allowed(state => state.apps.put("editor", App { rules: [], rules_version: 2 }))
+  expect not is_allowed(state => state.apps.remove("editor"))
+}
