@@ -1,0 +1,151 @@
+// Reads and writes a dump's head, which is its header and its two tables. README.md has the layout.
+import ./ranges { Range }
+
+const magic = "CDMP"
+const version: u32 = 1
+
+pub const header_size = 24
+const owner_size = 32
+const note_entry_size = 52
+const segment_entry_size = 24
+
+// A head is held in memory, so each table has a limit. Linux gives a process fewer mappings.
+pub const max_entries = 65_536
+
+pub type OwnerName = List<u8> where it.size <= owner_size
+
+pub data Note { owner: OwnerName, note_type: u32, range: Range }
+pub data Segment { address: u64, range: Range }
+
+// An entry, by its place in its table, counting from 0.
+pub type EntryId = note(Int) | segment(Int)
+
+// What a head says, before any range has been checked. `size` is the size that it gives itself.
+//
+// If a table's count doesn't match its entries, `miscounted` is the first one that's missing or
+// spare, and the lists have only the entries that come before it.
+pub data Head { size: Size, notes: List<Note>, segments: List<Segment>, miscounted: EntryId? }
+
+pub type BadHeader = not_a_dump | unknown_version | too_many_entries
+
+// What the header says of one table.
+data TableShape { count: u32, size: u32 }
+
+data Header { notes: TableShape, segments: TableShape }
+
+fn read_header(file: [u8]) -> Header {
+  if file.size < header_size or not file.starts_with(magic) { fail BadHeader.not_a_dump }
+  if file.load_le32(4) != version { fail BadHeader.unknown_version }
+
+  notes = TableShape { count: file.load_le32(8), size: file.load_le32(12) }
+  segments = TableShape { count: file.load_le32(16), size: file.load_le32(20) }
+  if notes.size > max_entries * note_entry_size
+      or segments.size > max_entries * segment_entry_size {
+    fail BadHeader.too_many_entries
+  }
+
+  Header { notes, segments }
+}
+
+fn Header.segments_at(self) -> Size { header_size + Int(@notes.size) }
+
+fn Header.head_size(self) -> Size { @segments_at() + Int(@segments.size) }
+
+// Returns how much of a file `read_head` needs, given its first `header_size` bytes.
+pub fn head_size(file: [u8]) -> Size { read_header(file).head_size() }
+
+// `file` has at least the first `head_size` bytes, or else it's the whole file.
+pub fn read_head(file: [u8]) -> Head {
+  // Nothing is miscounted only if each count, each table's size and the entries that were read all
+  // agree, and the file has the whole of both tables.
+  claim if succeeds {
+    (result.miscounted is none)
+      == (Int(file.load_le32(8)) * 52 == file.load_le32(12)
+        and Int(file.load_le32(16)) * 24 == file.load_le32(20)
+        and result.size <= file.size)
+  }
+
+  claim if succeeds and result.miscounted is none {
+    result.notes.size == file.load_le32(8) and result.segments.size == file.load_le32(16)
+  }
+
+  claim if succeeds {
+    result.size == 24 + Int(file.load_le32(12)) + Int(file.load_le32(20))
+  }
+
+  header = read_header(file)
+  size = header.head_size()
+
+  (note_count, notes_match) = header.notes.count_entries(note_entry_size, file.size - header_size)
+  notes = List.filled_by(note_count, i => read_note(file, header_size + i * note_entry_size))
+  if not notes_match {
+    return Head { size, notes, segments: [], miscounted: :note(note_count) }
+  }
+
+  at = header.segments_at()
+  (segment_count, segments_match) =
+    header.segments.count_entries(segment_entry_size, file.size - at)
+  segments = List.filled_by(segment_count, i => read_segment(file, at + i * segment_entry_size))
+  miscounted: EntryId? = if segments_match { none } else { :segment(segment_count) }
+  Head { size, notes, segments, miscounted }
+}
+
+// Returns how many entries are both counted and there, and whether that's the whole table.
+fn TableShape.count_entries(self, entry_size: Size, bytes_left: Size) -> (Size, Bool) {
+  require entry_size > 0
+
+  count = min(Int(@count), min(Int(@size), bytes_left) / entry_size)
+  (count, count == @count and count * entry_size == @size)
+}
+
+// A name ends at its first NUL, as in C. So what a reporter leaves after that can't hide a note
+// from a rule, and isn't stored.
+fn read_note(file: [u8], at: Size) -> Note {
+  name = file[at..at + owner_size]
+  Note {
+    owner: copy name[..name.find_or_end(0)],
+    note_type: file.load_le32(at + owner_size),
+    range: read_range(file, at + owner_size + 4),
+  }
+}
+
+fn read_segment(file: [u8], at: Size) -> Segment {
+  Segment { address: file.load_le64(at), range: read_range(file, at + 8) }
+}
+
+fn read_range(file: [u8], at: Size) -> Range {
+  Range { offset: file.load_le64(at), size: file.load_le64(at + 8) }
+}
+
+pub fn size_of_head(note_count: Size, segment_count: Size) -> Size {
+  header_size + note_count * note_entry_size + segment_count * segment_entry_size
+}
+
+pub fn write_head(notes: [Note], segments: [Segment]) -> List<u8> {
+  claim result.size == size_of_head(notes.size, segments.size)
+
+  var head = copy magic.bytes
+  head.put_le32(version)
+  head.put_le32(u32(notes.size))
+  head.put_le32(u32(notes.size * note_entry_size))
+  head.put_le32(u32(segments.size))
+  head.put_le32(u32(segments.size * segment_entry_size))
+  for note in notes {
+    head.extend(note.owner)
+    head.grow_by(owner_size - note.owner.size, 0)
+    head.put_le32(note.note_type)
+    put_range(edit head, note.range)
+  }
+
+  for segment in segments {
+    head.put_le64(segment.address)
+    put_range(edit head, segment.range)
+  }
+
+  head
+}
+
+fn put_range(edit head: List<u8>, range: Range) {
+  head.put_le64(range.offset)
+  head.put_le64(range.size)
+}

@@ -1,0 +1,3 @@
+// Byte ranges in a file.
+
+pub data Range { offset: u64, size: u64 }
