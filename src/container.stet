@@ -26,6 +26,11 @@ pub type EntryId = note(Int) | segment(Int)
 // spare, and the lists have only the entries that come before it.
 pub data Head { size: Size, notes: List<Note>, segments: List<Segment>, miscounted: EntryId? }
 
+// Returns the notes' ranges, and then the segments'.
+pub fn Head.ranges(self) -> List<Range> {
+  @notes.map(note => note.range) + @segments.map(segment => segment.range)
+}
+
 pub type BadHeader = not_a_dump | unknown_version | too_many_entries
 
 // What the header says of one table.

@@ -1,5 +1,6 @@
 // The rules that say which of an application's notes are stripped.
 import json { Json }
+import ./container { Note }
 
 // A name that a note's entry has room for. A rule with any other would never match, and would
 // leave a secret in place without telling anyone.
@@ -13,3 +14,22 @@ pub data Rule { owner: Owner? = none, note_type: u32? = none }
 pub Rule is Json { note_type as "type" }
 
 pub type Rules = List<Rule> where it.size <= 200, "can't have more than 200 rules"
+
+pub spec fn is_forbidden(rules: [Rule], note: Note) -> Bool {
+  any rule in rules {
+    (if rule.owner is some(owner) { owner.bytes == note.owner })
+      and (if rule.note_type is some(note_type) { note_type == note.note_type })
+  }
+}
+
+pub fn must_strip(rules: [Rule], note: Note) -> Bool {
+  claim result == is_forbidden(rules, note)
+
+  rules.any(rule => rule.matches(note))
+}
+
+fn Rule.matches(self, note: Note) -> Bool {
+  if @note_type is some(note_type) and note_type != note.note_type { return false }
+  if @owner is some(owner) and owner.bytes != note.owner { return false }
+  true
+}

@@ -45,7 +45,7 @@ pub fn first_bad_entry(head: Head, file_size: Size) -> BadEntry? {
     head.miscounted == bad.entry and are_sound(ranges_in(head), head.size, file_size)
   }
 
-  ranges = head.notes.map(note => note.range) + head.segments.map(segment => segment.range)
+  ranges = head.ranges()
   misplaced = ranges.find_where(range => placing_fault(range, head.size, file_size) is not none)
   if first_overlap(ranges[..misplaced else ranges.size]) is some(overlap) {
     other = entry_at(head, overlap.earlier)

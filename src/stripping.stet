@@ -1,0 +1,123 @@
+// Turns an uploaded dump into the one that's stored, a chunk at a time. The stored dump has a new
+// head, and then the kept notes and the segments with nothing between them.
+import ./container { Head, Note, Segment }
+import ./note_rules { Rule, is_forbidden, must_strip }
+import ./packing { Packer, covers, has_same_bytes }
+import ./ranges { Range, none_overlap }
+import ./table_check { BadEntry, first_bad_entry, is_sound, ranges_in }
+
+pub type Stripper {
+  pub readonly original: Head,
+
+  // The original head without the stripped notes, and the same with its offsets rewritten.
+  pub readonly kept: Head,
+  pub readonly stored: Head,
+
+  // What the stored dump begins with. The rest is what `push` returns.
+  pub readonly head_bytes: List<u8>,
+
+  packer: Packer,
+}
+  claim @head_bytes.size == @stored.size and @packer.sources == ranges_in(@kept)
+  claim every range in ranges_in(@kept) { ranges_in(@original).has(range) }
+  claim is_moved(@kept, @stored, @packer.targets)
+
+// Whether `stored` has the entries of `kept`, each at its target after the head.
+spec fn is_moved(kept: Head, stored: Head, targets: [Range]) -> Bool {
+  has_same_entries(kept, stored)
+    and targets.size == ranges_in(stored).size
+    and every i in 0..targets.size {
+      range = ranges_in(stored)[i]
+      range.offset == stored.size + targets[i].offset and range.size == targets[i].size
+    }
+}
+
+// Whether they differ only in their ranges.
+spec fn has_same_entries(a: Head, b: Head) -> Bool {
+  a.notes.size == b.notes.size
+    and a.segments.size == b.segments.size
+    and (every i, note in a.notes {
+      note.owner == b.notes[i].owner and note.note_type == b.notes[i].note_type
+    })
+    and every i, segment in a.segments { segment.address == b.segments[i].address }
+}
+
+pub spec fn Stripper.uploaded_file(self) -> [u8] { @packer.input }
+
+pub spec fn Stripper.stored_file(self) -> [u8] { @head_bytes + @packer.output }
+
+// Returns none if the tables would be unsound even in a file of `max_size`. The first bad entry
+// then depends on the file's real size, which isn't known yet.
+pub fn Stripper.start(head: Head, rules: [Rule], max_size: Size) -> Stripper? {
+  claim (result is not none) == is_sound(head, max_size)
+  claim if result is some(stripper) {
+    stripper.original == head
+      and stripper.uploaded_file() == []
+      and stripper.kept.notes == head.notes.filter(note => not is_forbidden(rules, note))
+      and stripper.kept.segments == head.segments
+  }
+
+  // No note that's stored matches a rule.
+  claim if result is some(stripper) {
+    every note in stripper.stored.notes { not is_forbidden(rules, note) }
+  }
+
+  if first_bad_entry(head, max_size) is not none { return none }
+
+  kept = Head { ..head, notes: head.notes.filter(note => not must_strip(rules, note)) }
+  packer = Packer(kept.ranges())
+  stored = moved(kept, packer.targets)
+  head_bytes = container.write_head(stored.notes, stored.segments)
+  Stripper { original: head, kept, stored, head_bytes, packer }
+}
+
+fn moved(kept: Head, targets: [Range]) -> Head {
+  require targets.size == kept.notes.size + kept.segments.size
+  claim is_moved(kept, result, targets)
+  claim result.size == container.size_of_head(kept.notes.size, kept.segments.size)
+
+  size = container.size_of_head(kept.notes.size, kept.segments.size)
+  ranges = targets.map(target => Range { ..target, offset: u64(size) + target.offset })
+  note_count = kept.notes.size
+  Head {
+    size,
+    notes: List.filled_by(note_count, i => Note { ..kept.notes[i], range: ranges[i] }),
+    segments: List.filled_by(kept.segments.size, i => Segment {
+      ..kept.segments[i],
+      range: ranges[note_count + i],
+    }),
+    miscounted: none,
+  }
+}
+
+// Takes the upload's next bytes, from its very first, and returns the stored dump's next bytes.
+pub fn Stripper.push(edit self, chunk: [u8]) -> List<u8> {
+  claim @uploaded_file() == (old self).uploaded_file() + chunk
+  claim @stored_file() == (old self).stored_file() + result
+  claim @original == old @original and @kept == old @kept and @stored == old @stored
+
+  @packer.push(chunk)
+}
+
+// Call this once the upload has ended, and keep the stored dump only if it returns none.
+pub fn Stripper.refusal(self) -> BadEntry? {
+  claim (result is none) == is_sound(@original, @uploaded_file().size)
+
+  // Each kept note and each segment has its original bytes, at the offset that the new head gives.
+  claim if result is none {
+    has_same_entries(@kept, @stored) and every i, source in ranges_in(@kept) {
+      has_same_bytes(@stored_file(), ranges_in(@stored)[i], @uploaded_file(), source)
+    }
+  }
+
+  // Nothing else follows the head, so a stripped note's bytes can't linger between the others.
+  claim if result is none {
+    every at in @stored.size..@stored_file().size {
+      any range in ranges_in(@stored) { covers(range, at) }
+    }
+  }
+
+  if first_bad_entry(@original, @packer.input_size) is some(bad) { return bad }
+  proof packing.output_is_the_ranges(@packer)
+  none
+}
