@@ -33,6 +33,42 @@ pub fn Head.ranges(self) -> List<Range> {
 
 pub type BadHeader = not_a_dump | unknown_version | too_many_entries
 
+// Whether `file` begins with a header that counts these entries, and tables that hold them. This
+// restates README.md's layout, so that the reader and the writer can both be held to it.
+pub spec fn has_tables(file: [u8], notes: [Note], segments: [Segment]) -> Bool {
+  segments_at = 24 + 52 * notes.size
+  file.size >= segments_at + 24 * segments.size
+    and has_header(file, notes.size, segments.size)
+    and (every i, note in notes { has_note(file, 24 + 52 * i, note) })
+    and every i, segment in segments { has_segment(file, segments_at + 24 * i, segment) }
+}
+
+spec fn has_header(file: [u8], note_count: Int, segment_count: Int) -> Bool {
+  file.size >= 24
+    and file.starts_with("CDMP")
+    and file.load_le32(4) == 1
+    and file.load_le32(8) == note_count
+    and file.load_le32(12) == 52 * note_count
+    and file.load_le32(16) == segment_count
+    and file.load_le32(20) == 24 * segment_count
+}
+
+spec fn has_note(file: [u8], at: Int, note: Note) -> Bool {
+  0 <= at <= file.size - 52
+    and (every k, byte in note.owner { file[at + k] == byte })
+    and (note.owner.size == 32 or file[at + note.owner.size] == 0)
+    and file.load_le32(at + 32) == note.note_type
+    and file.load_le64(at + 36) == note.range.offset
+    and file.load_le64(at + 44) == note.range.size
+}
+
+spec fn has_segment(file: [u8], at: Int, segment: Segment) -> Bool {
+  0 <= at <= file.size - 24
+    and file.load_le64(at) == segment.address
+    and file.load_le64(at + 8) == segment.range.offset
+    and file.load_le64(at + 16) == segment.range.size
+}
+
 // What the header says of one table.
 data TableShape { count: u32, size: u32 }
 
@@ -70,13 +106,12 @@ pub fn read_head(file: [u8]) -> Head {
         and result.size <= file.size)
   }
 
-  claim if succeeds and result.miscounted is none {
-    result.notes.size == file.load_le32(8) and result.segments.size == file.load_le32(16)
-  }
 
   claim if succeeds {
     result.size == 24 + Int(file.load_le32(12)) + Int(file.load_le32(20))
   }
+  claim if succeeds and result.miscounted is none { has_tables(file, result.notes, result.segments) }
+  claim if succeeds { every note in result.notes { not note.owner.has(0) } }
 
   header = read_header(file)
   size = header.head_size()
@@ -106,6 +141,8 @@ fn TableShape.count_entries(self, entry_size: Size, bytes_left: Size) -> (Size, 
 // A name ends at its first NUL, as in C. So what a reporter leaves after that can't hide a note
 // from a rule, and isn't stored.
 fn read_note(file: [u8], at: Size) -> Note {
+  claim has_note(file, at, result) and not result.owner.has(0)
+
   name = file[at..at + owner_size]
   Note {
     owner: copy name[..name.find_or_end(0)],
@@ -128,26 +165,57 @@ pub fn size_of_head(note_count: Size, segment_count: Size) -> Size {
 
 pub fn write_head(notes: [Note], segments: [Segment]) -> List<u8> {
   claim result.size == size_of_head(notes.size, segments.size)
+  claim has_tables(result, notes, segments)
 
-  var head = copy magic.bytes
-  head.put_le32(version)
-  head.put_le32(u32(notes.size))
-  head.put_le32(u32(notes.size * note_entry_size))
-  head.put_le32(u32(segments.size))
-  head.put_le32(u32(segments.size * segment_entry_size))
-  for note in notes {
-    head.extend(note.owner)
-    head.grow_by(owner_size - note.owner.size, 0)
-    head.put_le32(note.note_type)
-    put_range(edit head, note.range)
+  var head = write_header(notes.size, segments.size)
+  for done, note in notes {
+    invariant head.size == 24 + 52 * done and has_header(head, notes.size, segments.size)
+    invariant every i in 0..done { has_note(head, 24 + 52 * i, notes[i]) }
+
+    head.append(write_note(note))
   }
 
-  for segment in segments {
-    head.put_le64(segment.address)
-    put_range(edit head, segment.range)
+  for done, segment in segments {
+    invariant head.size == 24 + 52 * notes.size + 24 * done
+    invariant has_header(head, notes.size, segments.size)
+    invariant every i, note in notes { has_note(head, 24 + 52 * i, note) }
+    invariant every i in 0..done { has_segment(head, 24 + 52 * notes.size + 24 * i, segments[i]) }
+
+    head.append(write_segment(segment))
   }
 
   head
+}
+
+fn write_header(note_count: Size, segment_count: Size) -> List<u8> {
+  claim result.size == 24 and has_header(result, note_count, segment_count)
+
+  var header = copy magic.bytes
+  header.put_le32(version)
+  header.put_le32(u32(note_count))
+  header.put_le32(u32(note_count * note_entry_size))
+  header.put_le32(u32(segment_count))
+  header.put_le32(u32(segment_count * segment_entry_size))
+  header
+}
+
+fn write_note(note: Note) -> List<u8> {
+  claim result.size == 52 and has_note(result, 0, note)
+
+  var entry: List<u8> = copy note.owner
+  entry.grow_to(owner_size, 0)
+  entry.put_le32(note.note_type)
+  put_range(edit entry, note.range)
+  entry
+}
+
+fn write_segment(segment: Segment) -> List<u8> {
+  claim result.size == 24 and has_segment(result, 0, segment)
+
+  var entry = List<u8>()
+  entry.put_le64(segment.address)
+  put_range(edit entry, segment.range)
+  entry
 }
 
 fn put_range(edit head: List<u8>, range: Range) {

@@ -21,6 +21,7 @@ pub type Stripper {
   claim @head_bytes.size == @stored.size and @packer.sources == ranges_in(@kept)
   claim every range in ranges_in(@kept) { ranges_in(@original).has(range) }
   claim is_moved(@kept, @stored, @packer.targets)
+  claim container.has_tables(@head_bytes, @stored.notes, @stored.segments)
 
 // Whether `stored` has the entries of `kept`, each at its target after the head.
 spec fn is_moved(kept: Head, stored: Head, targets: [Range]) -> Bool {
