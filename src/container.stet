@@ -106,12 +106,17 @@ pub fn read_head(file: [u8]) -> Head {
         and result.size <= file.size)
   }
 
-
   claim if succeeds {
     result.size == 24 + Int(file.load_le32(12)) + Int(file.load_le32(20))
   }
-  claim if succeeds and result.miscounted is none { has_tables(file, result.notes, result.segments) }
-  claim if succeeds { every note in result.notes { not note.owner.has(0) } }
+
+  claim if succeeds and result.miscounted is none {
+    has_tables(file, result.notes, result.segments)
+  }
+
+  claim if succeeds {
+    every note in result.notes { not note.owner.has(0) }
+  }
 
   header = read_header(file)
   size = header.head_size()
@@ -179,7 +184,9 @@ pub fn write_head(notes: [Note], segments: [Segment]) -> List<u8> {
     invariant head.size == 24 + 52 * notes.size + 24 * done
     invariant has_header(head, notes.size, segments.size)
     invariant every i, note in notes { has_note(head, 24 + 52 * i, note) }
-    invariant every i in 0..done { has_segment(head, 24 + 52 * notes.size + 24 * i, segments[i]) }
+    invariant every i in 0..done {
+      has_segment(head, 24 + 52 * notes.size + 24 * i, segments[i])
+    }
 
     head.append(write_segment(segment))
   }

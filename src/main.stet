@@ -11,10 +11,12 @@ import server/members
 import server/saved_state
 import ./apps
 import ./engineers
+import ./machines
 import ./state { database }
 
 fn add_routes(edit router: http.Router<Text>) {
   engineers.add_routes(edit router)
+  machines.add_routes(edit router)
   apps.add_routes(edit router)
   router.health("/healthz", () => true)
 }
@@ -27,7 +29,7 @@ fn main() {
   system.private_file_modes()  // Dumps hold programs' memory, which other users mustn't read.
   host = settings.host("HOST") else "127.0.0.1"
   port = settings.port("PORT") else 8080
-  http_config = http.Config { max_body: 65_536, logged_params: ["app"] }
+  http_config = http.Config { max_body: 65_536, logged_params: ["app", "machine", "id"] }
 
   // Check the settings first, since opening the data may upgrade it, and that can't be undone.
   http_config.validate(host)

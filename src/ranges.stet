@@ -34,7 +34,9 @@ pub fn file_order(ranges: [Range]) -> List<Int> {
   var order = List<Int>()
   for index, range in ranges {
     invariant every earlier in order { earlier < index }
-    invariant every b in 0..order.size { every a in 0..b { order[a] != order[b] } }
+    invariant every b in 0..order.size {
+      every a in 0..b { order[a] != order[b] }
+    }
 
     if range.size > 0 { order.push(index) }
   }

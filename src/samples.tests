@@ -7,7 +7,12 @@ pub fn note(owner: Str, note_type: u32, bytes: [u8]) -> SampleNote {
 }
 
 // The ranges are the notes' and then the segments', unless `is_reversed`, with `gap` after each.
-pub fn dump(notes: [SampleNote], segments: [List<u8>] = [], gap: Str = "", is_reversed: Bool = false) -> List<u8> {
+pub fn dump(
+  notes: [SampleNote],
+  segments: [List<u8>] = [],
+  gap: Str = "",
+  is_reversed: Bool = false,
+) -> List<u8> {
   contents = notes.map(each_note => each_note.bytes) + copy segments
   head_size = 24 + 52 * notes.size + 24 * segments.size
   var body = List<u8>(), offsets = List.filled(contents.size, head_size)

@@ -11,7 +11,14 @@ fn is_name_byte(byte: u8) -> Bool { byte is 'a'..='z' | 'A'..='Z' | '0'..='9' | 
 // `rules_version` lets an upload tell whether the rules changed while it was being stripped.
 pub data App { rules: Rules, rules_version: Int }
 
-pub type State { pub apps: store.Table<Text, App> = store.Table() }
+// A machine has a row while it has a key, because server/api_keys can't list the teams.
+pub data Machine {}
+
+pub type State {
+  pub apps: store.Table<Text, App> = store.Table(),
+  pub machines: store.Table<Text, Machine> = store.Table(),
+}
+
 pub State is store.Tables
 
 pub const database = saved_state.Database<State>.new()
@@ -20,7 +27,7 @@ pub State is saved_state.Stored {
   keeps_members = true
 
   fn rules(before: State, after: State, edit tx: Tx) {
-    State { apps } = after  // A new table won't compile until it's listed here.
+    State { apps, machines: _ } = after  // A new table won't compile until it's listed here.
 
     versions_rise = apps.all_changes(before.apps, (_, was, now) => is_valid_edit(was, now))
     tx.guard_rule("new rules get a new version", versions_rise)
