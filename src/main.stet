@@ -4,20 +4,28 @@
 import cores
 import settings
 import system
+import server/attachments
 import server/auth
 import server/config
 import server/http
 import server/members
 import server/saved_state
 import ./apps
+import ./dumps
 import ./engineers
 import ./machines
 import ./state { database }
+import ./uploads
+
+// Each application's quota. The library's default would be less than one large dump.
+const quota = attachments.Options { max_bytes_per_owner: 1 << 40, max_files_per_owner: 1_000_000 }
 
 fn add_routes(edit router: http.Router<Text>) {
   engineers.add_routes(edit router)
   machines.add_routes(edit router)
   apps.add_routes(edit router)
+  uploads.add_routes(edit router)
+  dumps.add_routes(edit router)
   router.health("/healthz", () => true)
 }
 
@@ -33,7 +41,7 @@ fn main() {
 
   // Check the settings first, since opening the data may upgrade it, and that can't be undone.
   http_config.validate(host)
-  with saved_state.Store = database.open() {
+  with saved_state.Store = database.open(saved_state.Options { files: quota }) {
     members.add_admin_from_env("ADMIN_NAME", "ADMIN_PASSWORD", database)
     cores.each(config.core_count(port), _ => {
       http.serve(

@@ -1,7 +1,9 @@
 // Helpers for the tests that run the real server on a simulated network, disk and clock.
 import json
+import multipart
 import server/scenarios { Reply, TestClient, anonymous, as_user }
 import ./main
+import ./samples { dump, note }
 
 pub fn with_server(scene: fn()) {
   scenarios.run(main.main, settings: ["ADMIN_NAME=admin", "ADMIN_PASSWORD=admin password"], scene)
@@ -21,4 +23,46 @@ pub fn issue_key(engineer: TestClient, machine: Str) -> Reply {
 
 pub fn with_key(machine: Str, issued: Reply) -> TestClient {
   as_user(machine).with_login(issued, token_at: "key")
+}
+
+// Adds the application "editor", whose ENV notes are stripped. Returns an engineer and a machine.
+pub fn set_up() -> (TestClient, TestClient) {
+  admin = log_in("admin")
+  expect admin.put("/apps/editor", `{"rules":[{"owner":"ENV"}]}`).status() == 200
+  (admin, with_key("rig-1", issue_key(admin, "rig-1")))
+}
+
+pub const secret = "TOKEN=hunter2"
+
+// A dump as a reporter sends it, and as the editor's rules leave it.
+pub fn crash(memory: Str = "the stack") -> List<u8> {
+  dump([note("ENV", 1, secret), note("CORE", 1, "registers")], [copy memory.bytes], gap: "--")
+}
+
+pub fn stripped_crash(memory: Str = "the stack") -> List<u8> {
+  dump([note("CORE", 1, "registers")], [copy memory.bytes])
+}
+
+pub fn send_form(machine: TestClient, app: Str, parts: [multipart.Part]) -> Reply {
+  form = multipart.encode(parts)
+  machine.with_header("content-type", form.content_type)
+    .call_with_bytes("POST", "/apps/{app}/dumps", form.body)
+}
+
+pub fn send_dump(
+  machine: TestClient,
+  file: [u8],
+  app: Str = "editor",
+  build: Str = "1.0",
+  signature: Str = "SIGSEGV",
+) -> Reply {
+  send_form(machine, app, [
+    :field("build", build),
+    :field("signature", signature),
+    :file("dump", "core", "", file),
+  ])
+}
+
+pub fn download(engineer: TestClient, uploaded: Reply) -> Reply {
+  engineer.get("/apps/{uploaded.text_at("app")}/dumps/{uploaded.text_at("id")}/file")
 }

@@ -1,4 +1,5 @@
 // The stored data, and the rules that every change to it has to follow.
+import server/attachments
 import server/saved_state { Tx }
 import server/store
 import ./note_rules { Rules }
@@ -14,9 +15,27 @@ pub data App { rules: Rules, rules_version: Int }
 // A machine has a row while it has a key, because server/api_keys can't list the teams.
 pub data Machine {}
 
+// A build or a crash signature, in the reporter's own words.
+pub type Label = Text where 1 <= it.size <= 1_000
+
+// `file` is the stripped dump, which is deleted along with this row.
+pub data Dump {
+  build: Label,
+  signature: Label,
+  machine: Text,
+  received_at: Moment,
+  rules_version: Int,
+  notes_kept: Int,
+  notes_stripped: Int,
+  file: attachments.File,
+}
+
 pub type State {
   pub apps: store.Table<Text, App> = store.Table(),
   pub machines: store.Table<Text, Machine> = store.Table(),
+
+  // The key is the application and an id. Ids rise with time.
+  pub dumps: store.Table<(Text, Text), Dump> = store.Table(),
 }
 
 pub State is store.Tables
@@ -25,12 +44,23 @@ pub const database = saved_state.Database<State>.new()
 
 pub State is saved_state.Stored {
   keeps_members = true
+  keeps_files = true
 
   fn rules(before: State, after: State, edit tx: Tx) {
-    State { apps, machines: _ } = after  // A new table won't compile until it's listed here.
+    State { apps, machines: _, dumps } = after  // A new table won't compile until it's listed here.
 
     versions_rise = apps.all_changes(before.apps, (_, was, now) => is_valid_edit(was, now))
-    tx.guard_rule("new rules get a new version", versions_rise)
+    kept_versions_rise = tx.keeps_rule("new rules get a new version", versions_rise)
+    proved require kept_versions_rise
+
+    is_current = dumps.all_changes(before.dumps, ((app, _), _, now) => {
+      dump = now else return true
+      apps.get(app)?.rules_version == dump.rules_version
+    })
+
+    kept_is_current =
+      tx.keeps_rule("a dump is saved only under the rules that stripped it", is_current)
+    proved require kept_is_current
   }
 }
 

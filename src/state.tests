@@ -17,3 +17,22 @@ test "new rules get a new version" {
   expect not is_allowed(state => state.apps.put("editor", App { rules: [], rules_version: 2 }))
   expect not is_allowed(state => state.apps.remove("editor"))
 }
+
+fn dump_under(rules_version: Int) -> Dump {
+  Dump {
+    build: "1.0",
+    signature: "SIGSEGV",
+    machine: "rig-1",
+    received_at: Moment.epoch(),
+    rules_version,
+    notes_kept: 0,
+    notes_stripped: 0,
+    file: attachments.fake_file(),
+  }
+}
+
+test "a dump is saved only under the rules that stripped it" {
+  expect is_allowed(state => state.dumps.insert(("editor", "a"), dump_under(2)))
+  expect not is_allowed(state => state.dumps.insert(("editor", "a"), dump_under(1)))
+  expect not is_allowed(state => state.dumps.insert(("shell", "a"), dump_under(2)))
+}

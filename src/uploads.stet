@@ -1,0 +1,95 @@
+// The route by which a machine's reporter uploads a dump.
+import error
+import multipart
+import server/api_keys
+import server/attachments
+import server/http { Request, Response, SignedIn }
+import server/rules
+import server/saved_state { Tx }
+import server/verbs { Verbs }
+import ./dumps
+import ./intake { Intake }
+import ./state { database, Dump, Label, Name, State }
+
+const max_upload_size = 4 << 30
+
+pub fn add_routes(edit router: http.Router<Text>) {
+  options = http.Options {
+    caller_kinds: ["team_key"],
+    max_body: max_upload_size,
+    stream_body: true,
+    cpu: 2s,  // Checking two full tables is one stretch of work.
+  }
+
+  router.with(options, group => group.write_stream("POST /apps/:app/dumps", upload))
+}
+
+fn upload(caller: SignedIn<Text>, edit out: http.Stream, request: Request, app: Name) {
+  machine =
+    api_keys.team_of(database.members(), caller) else fail error.new(401, code: "key_revoked")
+
+  // Without this refusal, a misspelled name would have its dumps stored with nothing stripped.
+  current = database.state().apps.get(app)
+    else fail error.new(404, "this application has no rules yet", code: "unknown_app")
+
+  var form =
+    multipart.form(request.header("content-type"), max_files: 1, max_bytes: max_upload_size)
+  part = form.next_file(() => out.next_chunk(request))
+  _ = error.check_field(
+    "dump",
+    if part?.field_name == "dump" { part } else { none },
+    "has to be a file",
+  )
+  (build, signature) = (label_in(edit form, "build"), label_in(edit form, "signature"))
+
+  var intake = Intake.start(
+    current.rules,
+    max_upload_size,
+    () => form.next_chunk(() => out.next_chunk(request)),
+  )
+  notes_kept = intake.stripper.kept.notes.size
+  notes_stripped = intake.stripper.original.notes.size - notes_kept
+
+  // The file is synced before its row is saved, and is deleted if the row never is.
+  response = attachments.create(
+    rules.caller(caller),
+    app,
+    database.upload_folder(),
+    max_upload_size,
+    () => intake.next(() => form.next_chunk(() => out.next_chunk(request))),
+    database,
+    (state, tx, file) => {
+      rules_version = current.rules_version
+      add_dump(edit state, edit tx, app, Dump {
+        build,
+        signature,
+        machine,
+        received_at: tx.now,
+        rules_version,
+        notes_kept,
+        notes_stripped,
+        file,
+      })
+    },
+  )
+
+  out.send(response)
+}
+
+fn label_in(edit form: multipart.Reader, name: Str) -> Label {
+  text = error.check_field(name, form.field_so_far(name), "has to come before the dump")
+  error.check_field(name, Label.of(text), "must have 1 to 1,000 bytes")
+}
+
+fn add_dump(edit state: State, edit tx: Tx, app: Str, dump: Dump) -> Response {
+  if state.apps.get(app)?.rules_version != dump.rules_version {
+    fail error.conflict(
+      "the rules changed during the upload, so send it again",
+      code: "rules_changed",
+    )
+  }
+
+  id = tx.new_id()
+  state.dumps.insert((app, id), dump)
+  http.json_of(201, dumps.view(app, id, dump))
+}
