@@ -1,16 +1,35 @@
 // The routes for applications and their rules.
+import error
 import json { Json }
 import server/http { Request, Response, SignedIn }
 import server/verbs { Verbs }
 import ./note_rules { Rule, Rules }
+import ./paging { Paging }
 import ./state { database, App, Name }
 
-pub fn add_routes(edit router: http.Router<Text>) { router.write("PUT /apps/:app", set_rules) }
+pub fn add_routes(edit router: http.Router<Text>) {
+  router.read("GET /apps", list)
+  router.read("GET /apps/:app", show)
+  router.write("PUT /apps/:app", set_rules)
+}
 
 data AppView is Json { name: Text, rules: List<Rule>, rules_version: Int }
 
 fn view(name: Str, app: App) -> AppView {
   AppView { name, rules: app.rules, rules_version: app.rules_version }
+}
+
+data AppPage is Json { apps: List<AppView>, next: Text? }
+
+fn list(_: SignedIn<Text>, request: Request, paging: Paging) -> AppPage {
+  database.read(request, state => {
+    page = state.apps.all().page(paging.from, paging.limit, (name, app) => some(view(name, app)))
+    AppPage { apps: page.items, next: page.next }
+  })
+}
+
+fn show(_: SignedIn<Text>, request: Request, app: Name) -> AppView {
+  view(app, error.found(database.read(request, state => state.apps.get(app))))
 }
 
 data NewRules is Json { rules: Rules }

@@ -16,6 +16,18 @@ test "rules get a new version only when they change" {
   })
 }
 
+test "applications are listed by name, with their rules" {
+  with_server(() => {
+    admin = log_in("admin")
+    for name in ["shell", "editor"] { _ = admin.put("/apps/{name}", `{"rules":[{"type":6}]}`) }
+    first = admin.get("/apps?limit=1")
+    expect first.json_at("apps") == `[{"name":"editor","rules":[{"type":6}],"rules_version":1}]`
+    expect admin.get("/apps?from={first.text_at("next")}").json_at("apps.0")
+      == admin.get("/apps/shell").body
+    expect admin.get("/apps/browser").status() == 404
+  })
+}
+
 test "a rule that couldn't mean what its writer intended is refused" {
   with_server(() => {
     admin = log_in("admin")

@@ -2,12 +2,16 @@
 import error
 import json { Json }
 import server/attachments
-import server/http { Request, SignedIn }
+import server/http { Request, Response, SignedIn }
 import server/verbs { Verbs }
-import ./state { database, Dump, Name }
+import ./paging { PageSize }
+import ./state { database, Dump, Label, Name }
 
 pub fn add_routes(edit router: http.Router<Text>) {
-  router.stream("GET /apps/:app/dumps/:id/file", download)
+  router.read("GET /apps/:app/dumps", list)
+  router.read("GET /apps/:app/dumps/:id", show)
+  router.stream("GET /apps/:app/dumps/:id/file", send_file)
+  router.write("DELETE /apps/:app/dumps/:id", delete)
 }
 
 pub data DumpView {
@@ -42,11 +46,43 @@ pub fn view(app: Str, id: Str, dump: Dump) -> DumpView {
   }
 }
 
+data Search is http.Query {
+  build: Label?,
+  signature: Label?,
+  from: Text = "",
+  limit: PageSize = 50,
+}
+
+data DumpPage is Json { dumps: List<DumpView>, next: Text? }
+
+// The newest come first.
+fn list(_: SignedIn<Text>, request: Request, app: Name, search: Search) -> DumpPage {
+  database.read(request, state => {
+    if not state.apps.has(app) { fail error.not_found() }
+
+    found = match (search.build, search.signature) {
+      (none, none) => state.dumps.all_with_key(it => it.app, app)
+      (some(build), none) => state.dumps.all_with_key(it => it.build, (app, build))
+      (none, some(signature)) => state.dumps.all_with_key(it => it.signature, (app, signature))
+      (some(build), some(signature)) =>
+        state.dumps.all_with_key(it => it.build_and_signature, (app, build, signature))
+    }
+
+    page =
+      found.reversed().page(search.from, search.limit, ((_, id), dump) => some(view(app, id, dump)))
+    DumpPage { dumps: page.items, next: page.next }
+  })
+}
+
+fn show(_: SignedIn<Text>, request: Request, app: Name, id: Str) -> DumpView {
+  view(app, id, find(request, app, id))
+}
+
 fn find(request: Request, app: Str, id: Str) -> Dump {
   error.found(database.read(request, state => state.dumps.get((app, id))))
 }
 
-fn download(_: SignedIn<Text>, edit out: http.Stream, request: Request, app: Name, id: Str) {
+fn send_file(_: SignedIn<Text>, edit out: http.Stream, request: Request, app: Name, id: Str) {
   file = find(request, app, id).file
   name = "{app}-{id}.cdmp"
   attachments.send(
@@ -57,4 +93,12 @@ fn download(_: SignedIn<Text>, edit out: http.Stream, request: Request, app: Nam
     name,
     edit out,
   )
+}
+
+fn delete(caller: SignedIn<Text>, request: Request, app: Name, id: Str) -> Response {
+  database.write(request, caller, (state, _) => {
+    if not state.dumps.has((app, id)) { fail error.not_found() }
+    state.dumps.remove((app, id))
+    http.empty(204)
+  })
 }

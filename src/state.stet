@@ -12,6 +12,24 @@ fn is_name_byte(byte: u8) -> Bool { byte is 'a'..='z' | 'A'..='Z' | '0'..='9' | 
 // `rules_version` lets an upload tell whether the rules changed while it was being stripped.
 pub data App { rules: Rules, rules_version: Int }
 
+// Each key begins with the application.
+pub data DumpIndexes {
+  app: store.Index<Text>,
+  build: store.Index<(Text, Text)>,
+  signature: store.Index<(Text, Text)>,
+  build_and_signature: store.Index<(Text, Text, Text)>,
+}
+
+pub DumpIndexes is store.Indexes<(Text, Text), Dump> {
+  fn add_keys(edit self, key: (Text, Text), dump: Dump) {
+    (app, _) = key
+    @app.add(app)
+    @build.add((app, dump.build))
+    @signature.add((app, dump.signature))
+    @build_and_signature.add((app, dump.build, dump.signature))
+  }
+}
+
 // A machine has a row while it has a key, because server/api_keys can't list the teams.
 pub data Machine {}
 
@@ -35,7 +53,7 @@ pub type State {
   pub machines: store.Table<Text, Machine> = store.Table(),
 
   // The key is the application and an id. Ids rise with time.
-  pub dumps: store.Table<(Text, Text), Dump> = store.Table(),
+  pub dumps: store.Table<(Text, Text), Dump, store.InMemory, DumpIndexes> = store.Table(),
 }
 
 pub State is store.Tables

@@ -1,0 +1,54 @@
+import server/scenarios { Reply, becomes_true, count_files_containing }
+import ./scenes { crash, download, send_dump, set_up, stripped_crash, with_server }
+
+with scenarios
+
+fn ids_in(page: Reply) -> List<Text> {
+  List.filled_by(page.int_at("dumps.size"), i => page.text_at("dumps.{i}.id"))
+}
+
+test "dumps are listed by application, build and signature, newest first" {
+  with_server(() => {
+    (admin, rig) = set_up()
+    _ = admin.put("/apps/editor2", `{"rules":[]}`)
+    other = send_dump(rig, crash(), "editor2", "1", "abort in a/b::c()").text_at("id")
+    sent = [("1", "abort in a/b::c()"), ("1", "SIGSEGV"), ("10", "SIGSEGV"), ("1", "SIGSEGV")]
+    ids = List.filled_by(
+      4,
+      i => send_dump(rig, crash("stack {i}"), "editor", sent[i].0, sent[i].1).text_at("id"),
+    )
+
+    for (query, expected) in [
+      ("", "3210"),
+      ("build=1", "310"),
+      ("signature=SIGSEGV", "321"),
+      ("build=1&signature=SIGSEGV", "31"),
+      ("signature={"abort in a/b::c()".percent_encode()}", "0"),
+      ("build=2", ""),
+    ] {
+      expect ids_in(admin.get("/apps/editor/dumps?{query}"))
+        == expected.bytes.map(digit => ids[Int(digit - '0')])
+    }
+
+    first = admin.get("/apps/editor/dumps?build=1&limit=2")
+    expect ids_in(first) == [ids[3], ids[1]]
+    expect ids_in(admin.get("/apps/editor/dumps?build=1&from={first.text_at("next")}")) == [ids[0]]
+
+    expect admin.get("/apps/editor/dumps/{other}").status() == 404
+    expect admin.get("/apps/shell/dumps").status() == 404
+  })
+}
+
+test "deleting a dump deletes its file, and no other" {
+  with_server(() => {
+    (admin, rig) = set_up()
+    (doomed, spared) = (send_dump(rig, crash("doomed")), send_dump(rig, crash("spared")))
+    path = "/apps/editor/dumps/{doomed.text_at("id")}"
+    expect admin.get(path).body == doomed.body and count_files_containing("doomed") == 1
+
+    expect admin.delete(path).status() == 204
+    expect admin.delete(path).status() == 404 and download(admin, doomed).status() == 404
+    expect becomes_true(1m, () => count_files_containing("doomed") == 0)
+    expect download(admin, spared).bytes() == stripped_crash("spared")
+  })
+}
