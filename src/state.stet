@@ -12,12 +12,20 @@ fn is_name_byte(byte: u8) -> Bool { byte is 'a'..='z' | 'A'..='Z' | '0'..='9' | 
 // `rules_version` lets an upload tell whether the rules changed while it was being stripped.
 pub data App { rules: Rules, rules_version: Int }
 
+// Two uploads that agree on all of these are one report that was sent twice.
+pub type ReportKey = (Text, Text, Text, Text, Text)
+
+pub fn Dump.report_key(self, app: Str) -> ReportKey {
+  (app, @machine, @build, @signature, @file.sha256)
+}
+
 // Each key begins with the application.
 pub data DumpIndexes {
   app: store.Index<Text>,
   build: store.Index<(Text, Text)>,
   signature: store.Index<(Text, Text)>,
   build_and_signature: store.Index<(Text, Text, Text)>,
+  report: store.Index<ReportKey>,
 }
 
 pub DumpIndexes is store.Indexes<(Text, Text), Dump> {
@@ -27,6 +35,7 @@ pub DumpIndexes is store.Indexes<(Text, Text), Dump> {
     @build.add((app, dump.build))
     @signature.add((app, dump.signature))
     @build_and_signature.add((app, dump.build, dump.signature))
+    @report.add_unique(dump.report_key(app))
   }
 }
 

@@ -89,6 +89,12 @@ fn add_dump(edit state: State, edit tx: Tx, app: Str, dump: Dump) -> Response {
     )
   }
 
+  // A reporter that got no reply sends the dump again. No row takes the second file, so it's
+  // deleted.
+  if state.dumps.find(it => it.report, dump.report_key(app)) is some(((_, first_id), first)) {
+    return http.json_of(200, dumps.view(app, first_id, first))
+  }
+
   id = tx.new_id()
   state.dumps.insert((app, id), dump)
   http.json_of(201, dumps.view(app, id, dump))

@@ -101,3 +101,24 @@ test "a key that's revoked during an upload stores nothing" {
     expect stored_rows("dumps").is_empty()
   })
 }
+
+test "a report that's sent twice at once is stored once" {
+  with_server(() => {
+    (_, rig) = set_up()
+    replies = simulate(only: [], () => tasks.map_index(2, _ => send_dump(rig, crash())))
+    expect replies.map(reply => reply.status()).sorted() == [200, 201]
+    expect replies[0].body == replies[1].body
+    wait(1m)
+    expect stored_rows("dumps").size == 1 and count_files_containing("registers") == 1
+  })
+}
+
+test "the same bytes from another machine, build or crash are another report" {
+  with_server(() => {
+    (admin, rig) = set_up()
+    expect send_dump(rig, crash()).status() == 201
+    expect send_dump(rig, crash(), build: "2.0").status() == 201
+    expect send_dump(rig, crash(), signature: "SIGBUS").status() == 201
+    expect send_dump(with_key("rig-2", issue_key(admin, "rig-2")), crash()).status() == 201
+  })
+}
