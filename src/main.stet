@@ -43,6 +43,7 @@ fn main() {
   http_config.validate(host)
   with saved_state.Store = database.open(saved_state.Options { files: quota }) {
     members.add_admin_from_env("ADMIN_NAME", "ADMIN_PASSWORD", database)
+    state.keep_placeholder_file()
     cores.each(config.core_count(port), _ => {
       http.serve(
         host,

@@ -1,5 +1,6 @@
 // The stored data, and the rules that every change to it has to follow.
 import server/attachments
+import server/rules
 import server/saved_state { Tx }
 import server/store
 import ./note_rules { Rules }
@@ -57,24 +58,46 @@ pub data Dump {
   file: attachments.File,
 }
 
+data Placeholder { file: attachments.File }
+
 pub type State {
   pub apps: store.Table<Text, App> = store.Table(),
   pub machines: store.Table<Text, Machine> = store.Table(),
 
   // The key is the application and an id. Ids rise with time.
   pub dumps: store.Table<(Text, Text), Dump, store.InMemory, DumpIndexes> = store.Table(),
+
+  // One empty file, which `keep_placeholder_file` explains.
+  placeholder: store.Table<Text, Placeholder> = store.Table(),
 }
 
 pub State is store.Tables
 
 pub const database = saved_state.Database<State>.new()
 
+// When the store opens, it deletes the files that a crash left without a row. But it can leave them
+// if no row holds any file, as after a crash in the very first upload. So one row always holds one.
+pub fn keep_placeholder_file() {
+  if database.state().placeholder.has("empty") { return }
+
+  attachments.create(
+    rules.no_caller(),
+    "",
+    database.upload_folder(),
+    0,
+    () => none,
+    database,
+    (state, _, file) => { state.placeholder.put("empty", Placeholder { file }) },
+  )
+}
+
 pub State is saved_state.Stored {
   keeps_members = true
   keeps_files = true
 
   fn rules(before: State, after: State, edit tx: Tx) {
-    State { apps, machines: _, dumps } = after  // A new table won't compile until it's listed here.
+    // A new table won't compile until it's listed here.
+    State { apps, machines: _, dumps, placeholder: _ } = after
 
     versions_rise = apps.all_changes(before.apps, (_, was, now) => is_valid_edit(was, now))
     kept_versions_rise = tx.keeps_rule("new rules get a new version", versions_rise)
