@@ -37,7 +37,11 @@ fn main() {
   system.private_file_modes()  // Dumps hold programs' memory, which other users mustn't read.
   host = settings.host("HOST") else "127.0.0.1"
   port = settings.port("PORT") else 8080
-  http_config = http.Config { max_body: 65_536, logged_params: ["app", "machine", "id"] }
+  http_config = http.Config {
+    max_body: 65_536,
+    staff_role: engineers.admin_role,
+    logged_params: ["app", "machine", "id"],
+  }
 
   // Check the settings first, since opening the data may upgrade it, and that can't be undone.
   http_config.validate(host)

@@ -14,6 +14,13 @@ pub fn log_in(name: Str) -> TestClient {
     .with_login(anonymous().post("/login", "name={name}&password={name}+password", :form))
 }
 
+pub fn add_engineer(admin: TestClient, name: Str) -> Reply {
+  admin.post(
+    "/engineers",
+    json.object().put("name", name).put("password", "{name} password").finish(),
+  )
+}
+
 pub fn issue_key(engineer: TestClient, machine: Str) -> Reply {
   engineer.post(
     "/machines/{machine}/keys",
