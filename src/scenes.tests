@@ -51,7 +51,7 @@ pub fn stripped_crash(memory: Str = "the stack") -> List<u8> {
 }
 
 pub fn send_form(machine: TestClient, app: Str, parts: [multipart.Part]) -> Reply {
-  form = multipart.encode(parts)
+  form = multipart.encode(parts) catch e { panic("the test has a bad form: {e}") }
   machine.with_header("content-type", form.content_type)
     .call_with_bytes("POST", "/apps/{app}/dumps", form.body)
 }
