@@ -18,7 +18,7 @@ pub fn add_routes(edit router: http.Router<Text>) {
     caller_kinds: ["team_key"],
     max_body: max_upload_size,
     stream_body: true,
-    cpu: 2s,  // Checking two full tables is one stretch of work.
+    cpu: 5s,  // Refusing two full tables can take 0.4 s at a stretch, and more on a busy machine.
   }
 
   router.with(options, group => group.write_stream("POST /apps/:app/dumps", upload))
