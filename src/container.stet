@@ -118,6 +118,20 @@ pub fn read_head(file: [u8]) -> Head {
     every note in result.notes { not note.owner.has(0) }
   }
 
+  // Even if a count is wrong, the entries that come before the one at fault are all read.
+  claim if succeeds {
+    segments_at = 24 + Int(file.load_le32(12))
+    (every i, note in result.notes { has_note(file, 24 + 52 * i, note) })
+      and every i, segment in result.segments { has_segment(file, segments_at + 24 * i, segment) }
+  }
+
+  claim if succeeds and result.miscounted is some(entry) {
+    match entry {
+      :note(i) => i == result.notes.size and result.segments.is_empty()
+      :segment(i) => i == result.segments.size and result.notes.size == file.load_le32(8)
+    }
+  }
+
   header = read_header(file)
   size = header.head_size()
 
