@@ -18,3 +18,23 @@
 3. Every other note, and every memory segment, is stored with its original bytes.
 4. A shutdown or a crash during an upload leaves the whole stripped dump and its record, or neither.
 5. Only a machine with a live key can upload, and only an engineer can read a dump or set rules.
+
+## Other rules
+- An upload for an application that has no rules yet gets 404, so that a misspelled name can't store
+  a dump unstripped. An empty list of rules counts, and strips nothing.
+- If the rules change during an upload, it gets 409 `rules_changed`, and has to be sent again.
+- An owner's name ends at its first NUL, and a rule has to match it exactly, case included.
+- Segments' ranges are checked like the notes', and come after them when the first bad entry is
+  chosen. Of two entries that overlap, the later one is bad.
+- An empty range overlaps nothing, but its offset can't be past the end of the file.
+- If a count is wrong, the bad entry is the first one that's missing or spare.
+- Bytes that are in no note and no segment aren't stored.
+- An upload with the same application, machine, build, signature and stripped bytes as a stored dump
+  is a repeat. It gets 200 and that dump's record, where a new one gets 201.
+- What a crash leaves of an upload is never listed, and is deleted at the next start.
+- A machine's key can upload for any application, and outlasts the engineer who made it.
+- Dumps are kept until an engineer deletes them. An application can't be deleted.
+- An upload can have 4 GiB, and each table 65,536 entries. An application can have 200 rules, and
+  store 1 TiB in a million dumps. A machine can have 100 keys.
+- A build or a signature has 1 to 1,000 bytes. The name of an application or a machine has 1 to 100
+  ASCII letters, digits, dots, hyphens and underscores.
