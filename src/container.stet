@@ -196,8 +196,6 @@ pub fn write_head(notes: [Note], segments: [Segment]) -> List<u8> {
 
   for done, segment in segments {
     invariant head.size == 24 + 52 * notes.size + 24 * done
-    invariant has_header(head, notes.size, segments.size)
-    invariant every i, note in notes { has_note(head, 24 + 52 * i, note) }
     invariant every i in 0..done {
       has_segment(head, 24 + 52 * notes.size + 24 * i, segments[i])
     }

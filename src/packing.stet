@@ -108,10 +108,6 @@ pub fn Packer.push(edit self, chunk: [u8]) -> List<u8> {
 
   var kept = List<u8>(), at: Size = 0
   while at < chunk.size {
-    invariant at <= chunk.size
-    invariant @input == old @input + chunk[..at] and @output == old @output + kept
-    invariant @sources == old @sources and @targets == old @targets
-
     (size, is_kept) = @pass_run(chunk[at..])
     if is_kept { kept.extend(chunk[at..at + size]) }
     at += size

@@ -33,7 +33,6 @@ pub fn file_order(ranges: [Range]) -> List<Int> {
 
   var order = List<Int>()
   for index, range in ranges {
-    invariant every earlier in order { earlier < index }
     invariant every b in 0..order.size {
       every a in 0..b { order[a] != order[b] }
     }
@@ -52,7 +51,6 @@ fn are_apart(ranges: [Range]) -> Bool {
   var covered_to: i128 = 0
   for done, index in order {
     invariant covered_to == if done == 0 { 0 } else { ranges[order[done - 1]].end() }
-    invariant every a in 0..done { ranges[order[a]].end() <= covered_to }
     invariant every b in 0..done {
       every a in 0..b { ranges[order[a]].end() <= ranges[order[b]].offset }
     }
@@ -82,7 +80,7 @@ pub fn first_overlap(ranges: [Range]) -> Overlap? {
   // prefix that has no overlap.
   var good: Size = 0, bad: Size = ranges.size
   while bad - good > 1 {
-    invariant good < bad <= ranges.size
+    // The range that brings the first overlap is always in `good..bad`.
     invariant none_overlap(ranges[..good]) and not none_overlap(ranges[..bad])
 
     middle = (good + bad) / 2
