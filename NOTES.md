@@ -5,6 +5,9 @@
   defines one. If the reporters already write another, src/container.stet has to change to match.
 - **Should a new rule reach the dumps that are already stored?** SPEC.md strips "before storage", so
   today it doesn't. A dump that was stored under older rules keeps its notes until it's deleted.
+- **What about a note that had already arrived when its rule was set?** No rule matched it then, so
+  it may be in the upload's unfinished file, and rule 2's "never" can't reach back to it. It's never
+  stored, and goes with that file. To close this, the file would have to be encrypted until its end.
 - **Who works out a crash signature?** Today the reporter sends it, and the service only files by it.
 - **Can the same secret be in a memory segment?** A process's environment is on its stack too. Rules
   only name notes, so segments are stored as they came.
@@ -22,7 +25,8 @@
 ## Other rules
 - An upload for an application that has no rules yet gets 404, so that a misspelled name can't store
   a dump unstripped. An empty list of rules counts, and strips nothing.
-- If the rules change during an upload, it gets 409 `rules_changed`, and has to be sent again.
+- If the rules change during an upload, no more of it is written, and what was is deleted when its
+  next bytes arrive. It gets 409 `rules_changed`, and has to be sent again.
 - An owner's name ends at its first NUL, and a rule has to match it exactly, case included.
 - Segments' ranges are checked like the notes', and come after them when the first bad entry is
   chosen. Of two entries that overlap, the later one is bad.

@@ -56,7 +56,13 @@ fn upload(caller: SignedIn<Text>, edit out: http.Stream, request: Request, app: 
     app,
     database.upload_folder(),
     max_upload_size,
-    () => intake.next(() => form.next_chunk(() => out.next_chunk(request))),
+    () => {
+      chunk = intake.next(() => form.next_chunk(() => out.next_chunk(request)))
+
+      // This comes after the wait for the chunk, since a rule may have been set during it.
+      check_rules(database.state(), app, current.rules_version)
+      chunk
+    },
     database,
     (state, tx, file) => {
       rules_version = current.rules_version
@@ -81,13 +87,17 @@ fn label_in(edit form: multipart.Reader, name: Str) -> Label {
   error.check_field(name, Label.of(text), "must have 1 to 1,000 bytes")
 }
 
-fn add_dump(edit state: State, edit tx: Tx, app: Str, dump: Dump) -> Response {
-  if state.apps.get(app)?.rules_version != dump.rules_version {
+fn check_rules(state: State, app: Str, rules_version: Int) {
+  if state.apps.read(app, it => it.rules_version) != rules_version {
     fail error.conflict(
       "the rules changed during the upload, so send it again",
       code: "rules_changed",
     )
   }
+}
+
+fn add_dump(edit state: State, edit tx: Tx, app: Str, dump: Dump) -> Response {
+  check_rules(state, app, dump.rules_version)
 
   // A reporter that got no reply sends the dump again. No row takes the second file, so it's
   // deleted.

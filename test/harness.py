@@ -3,7 +3,9 @@ import contextlib
 import http.client
 import json
 import os
+import pathlib
 import subprocess
+import time
 
 PASSWORD = "a long password"
 PART = b"--edge-of-part\r\nContent-Disposition: form-data; name="
@@ -74,3 +76,19 @@ def upload(key, file):
 
 def download(token, record):
     return send("GET", f"/apps/editor/dumps/{record['id']}/file", token)
+
+
+def is_on_disk(text):
+    for path in pathlib.Path("data").rglob("*"):
+        # The server may delete a file while this looks.
+        with contextlib.suppress(FileNotFoundError):
+            if path.is_file() and text in path.read_bytes():
+                return True
+    return False
+
+
+def wait_until(condition, complaint):
+    deadline = time.monotonic() + 30
+    while not condition():
+        assert time.monotonic() < deadline, complaint
+        time.sleep(0.05)

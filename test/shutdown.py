@@ -1,17 +1,10 @@
 #!/usr/bin/env python3
 """A real signal during an upload leaves nothing of it, and keeps what was stored before."""
 import json
-import pathlib
 import signal
-import time
 
 from dump_format import dump
-from harness import begin_upload, download, send, server, set_up, upload
-
-
-def is_on_disk(text):
-    return any(text in path.read_bytes() for path in pathlib.Path("data").rglob("*") if path.is_file())
-
+from harness import begin_upload, download, is_on_disk, send, server, set_up, upload, wait_until
 
 secret, kept = (b"ENV", 1, b"TOKEN=hunter2"), (b"CORE", 1, b"registers")
 with server():
@@ -24,10 +17,7 @@ for stop in (signal.SIGTERM, signal.SIGKILL):
     with server() as process:
         connection = begin_upload(key, len(unfinished))
         connection.send(unfinished[:-1])
-        deadline = time.monotonic() + 30
-        while not is_on_disk(b"unfinished" * 2):
-            assert time.monotonic() < deadline, "none of the upload was written"
-            time.sleep(0.05)
+        wait_until(lambda: is_on_disk(b"unfinished" * 2), "none of the upload was written")
         process.send_signal(stop)
         process.wait(30)
 

@@ -1,0 +1,81 @@
+// Changes an application's rules while an upload is paused at a chosen byte.
+import multipart
+import server/scenarios {
+  Reply, TestClient, count_files_containing, count_writes_containing, stored_rows, write_bytes,
+}
+import ./samples { dump, note }
+import ./scenes { set_up, with_server }
+
+with scenarios
+
+// The editor's first rules keep all of these notes. The padding fills several chunks.
+fn request_from(rig: TestClient) -> List<u8> {
+  padding = note("CORE", 2, ".".repeat(300_000))
+  file = dump([note("CORE", 1, "registers"), padding, note("AUXV", 6, "KEY=swordfish"), padding])
+  parts: List<multipart.Part> = [
+    :field("build", "1.0"),
+    :field("signature", "SIGSEGV"),
+    :file("dump", "core", "", file),
+  ]
+  form = multipart.encode(parts) catch e { panic("the test has a bad form: {e}") }
+
+  var head = "POST /apps/editor/dumps HTTP/1.1\r\nhost: localhost\r\n"
+  for (name, value) in rig.headers { head.add("{name}: {value}\r\n") }
+  head.add("content-type: {form.content_type}\r\ncontent-length: {form.body.size}\r\n\r\n")
+  concat([head, form.body])
+}
+
+fn place_of(text: Str, request: [u8]) -> Size {
+  request.find_bytes(text) else panic("the request has that text")
+}
+
+fn send(bytes: [u8]) -> Reply { write_bytes("rig", bytes, 1s) }
+
+fn is_turned_away(reply: Reply) -> Bool {
+  reply.bytes().starts_with("HTTP/1.1 409") and reply.bytes().contains("rules_changed")
+}
+
+const new_rules = `{"rules":[{"owner":"AUXV"}]}`
+
+test "a note that arrives after its rule is set never reaches the disk" {
+  with_server(() => {
+    (admin, rig) = set_up()
+    request = request_from(rig)
+
+    // The pause is in the form, in the table, among the other notes, or in the note itself.
+    pause = place_of(each("SIGSEGV", "AUXV", "registers", "KEY=", "swordfish"), request)
+    _ = send(request[..pause])
+    expect admin.put("/apps/editor", new_rules).status() == 200
+
+    expect is_turned_away(send(request[pause..]))
+    expect count_writes_containing("swordfish") == 0 and stored_rows("dumps").is_empty()
+  })
+}
+
+test "a note that came before its rule is deleted without waiting for the upload's end" {
+  with_server(() => {
+    (admin, rig) = set_up()
+    request = request_from(rig)
+    pause = request.size - 1_000
+    _ = send(request[..pause])
+    expect count_files_containing("swordfish") == 1
+    expect admin.put("/apps/editor", new_rules).status() == 200
+
+    expect is_turned_away(send(request[pause..pause + 100]))
+    expect count_files_containing("swordfish") == 0 and stored_rows("dumps").is_empty()
+  })
+}
+
+test "an upload carries on if the same rules are sent again, or another application's change" {
+  with_server(() => {
+    (admin, rig) = set_up()
+    request = request_from(rig)
+    pause = place_of("KEY=", request)
+    _ = send(request[..pause])
+    expect admin.put("/apps/editor", `{"rules":[{"owner":"ENV"}]}`).status() == 200
+    expect admin.put("/apps/shell", new_rules).status() == 200
+
+    expect send(request[pause..]).bytes().starts_with("HTTP/1.1 201")
+    expect count_files_containing("swordfish") == 1
+  })
+}
