@@ -69,6 +69,77 @@ spec fn has_segment(file: [u8], at: Int, segment: Segment) -> Bool {
     and file.load_le64(at + 16) == segment.range.size
 }
 
+// Whether the file begins with a header of this version, whose tables are within the limit.
+pub spec fn has_usable_header(file: [u8]) -> Bool {
+  file.size >= 24
+    and file.starts_with("CDMP")
+    and file.load_le32(4) == 1
+    and file.load_le32(12) <= 52 * 65_536
+    and file.load_le32(20) <= 24 * 65_536
+}
+
+// A table as the header gives it. `room` is how much of the file is left where it begins.
+spec data GivenTable { count: Int, size: Int, entry_size: Int, room: Int }
+
+// An entry is missing if it's counted but isn't all there, and spare if some of it is in the table
+// but it isn't counted.
+spec fn GivenTable.is_missing_or_spare(self, index: Int) -> Bool {
+  if index < @count {
+    (index + 1) * @entry_size > min(@size, @room)
+  } else {
+    index * @entry_size < @size
+  }
+}
+
+// Whether `count` entries are all that come before the first that's missing or spare, if any is.
+spec fn GivenTable.has_good_entries(self, count: Int) -> Bool {
+  count <= @count
+    and count * @entry_size <= min(@size, @room)
+    and (count == @count or @is_missing_or_spare(count))
+}
+
+// Whether `head` is what the file says.
+pub spec fn is_head_of(head: Head, file: [u8]) -> Bool {
+  if not has_usable_header(file) { return false }
+
+  segments_at = 24 + Int(file.load_le32(12))
+  note_table = GivenTable {
+    count: file.load_le32(8),
+    size: file.load_le32(12),
+    entry_size: 52,
+    room: file.size - 24,
+  }
+
+  segment_table = GivenTable {
+    count: file.load_le32(16),
+    size: file.load_le32(20),
+    entry_size: 24,
+    room: file.size - segments_at,
+  }
+
+  head.size == segments_at + segment_table.size
+    and (every i, note in head.notes {
+      has_note(file, 24 + 52 * i, note) and not note.owner.has(0)
+    })
+    and (every i, segment in head.segments { has_segment(file, segments_at + 24 * i, segment) })
+    and note_table.has_good_entries(head.notes.size)
+    and if note_table.is_missing_or_spare(head.notes.size) {
+      head.segments.is_empty() and head.miscounted is some(:note(i)) and i == head.notes.size
+    } else {
+      segment_table.has_good_entries(head.segments.size)
+        and if segment_table.is_missing_or_spare(head.segments.size) {
+          head.miscounted is some(:segment(i)) and i == head.segments.size
+        } else {
+          head.miscounted is none
+        }
+    }
+}
+
+pub proof fn a_file_has_one_head(file: [u8], a: Head, b: Head) {
+  require is_head_of(a, file), is_head_of(b, file)
+  claim a == b
+}
+
 // What the header says of one table.
 data TableShape { count: u32, size: u32 }
 
@@ -97,6 +168,9 @@ pub fn head_size(file: [u8]) -> Size { read_header(file).head_size() }
 
 // `file` has at least the first `head_size` bytes, or else it's the whole file.
 pub fn read_head(file: [u8]) -> Head {
+  claim succeeds == has_usable_header(file)
+  claim if succeeds { is_head_of(result, file) }
+
   // Nothing is miscounted only if each count, each table's size and the entries that were read all
   // agree, and the file has the whole of both tables.
   claim if succeeds {
@@ -106,30 +180,8 @@ pub fn read_head(file: [u8]) -> Head {
         and result.size <= file.size)
   }
 
-  claim if succeeds {
-    result.size == 24 + Int(file.load_le32(12)) + Int(file.load_le32(20))
-  }
-
   claim if succeeds and result.miscounted is none {
     has_tables(file, result.notes, result.segments)
-  }
-
-  claim if succeeds {
-    every note in result.notes { not note.owner.has(0) }
-  }
-
-  // Even if a count is wrong, the entries that come before the one at fault are all read.
-  claim if succeeds {
-    segments_at = 24 + Int(file.load_le32(12))
-    (every i, note in result.notes { has_note(file, 24 + 52 * i, note) })
-      and every i, segment in result.segments { has_segment(file, segments_at + 24 * i, segment) }
-  }
-
-  claim if succeeds and result.miscounted is some(entry) {
-    match entry {
-      :note(i) => i == result.notes.size and result.segments.is_empty()
-      :segment(i) => i == result.segments.size and result.notes.size == file.load_le32(8)
-    }
   }
 
   header = read_header(file)

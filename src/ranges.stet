@@ -74,6 +74,11 @@ pub fn first_overlap(ranges: [Range]) -> Overlap? {
       and none_overlap(ranges[..found.later])
   }
 
+  // If it overlaps several, `earlier` is the first of them.
+  claim if result is some(found) {
+    every i in 0..found.earlier { not share_a_byte(ranges[i], ranges[found.later]) }
+  }
+
   if are_apart(ranges) { return none }
 
   // Comparing every pair would take too long on a full table, so this searches for the longest

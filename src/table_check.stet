@@ -30,19 +30,53 @@ spec fn index_of(head: Head, entry: EntryId) -> Int {
   }
 }
 
-pub fn first_bad_entry(head: Head, file_size: Size) -> BadEntry? {
-  claim (result is none) == is_sound(head, file_size)
+spec fn has_entry(head: Head, entry: EntryId) -> Bool {
+  match entry {
+    :note(i) => 0 <= i < head.notes.size
+    :segment(i) => 0 <= i < head.segments.size
+  }
+}
 
-  // The entries before the one that's named are sound, and with it they aren't.
-  claim if result is some(bad) and bad.fault is not :miscounted {
-    index = index_of(head, bad.entry)
-    0 <= index < ranges_in(head).size
-      and are_sound(ranges_in(head)[..index], head.size, file_size)
-      and not are_sound(ranges_in(head)[..index + 1], head.size, file_size)
+// Whether the entries before the one that `bad` names are sound, and that one has the fault given.
+pub spec fn is_first_bad(bad: BadEntry, head: Head, file_size: Int) -> Bool {
+  ranges = ranges_in(head)
+  if bad.fault is :miscounted {
+    return head.miscounted == bad.entry and are_sound(ranges, head.size, file_size)
   }
 
-  claim if result is some(bad) and bad.fault is :miscounted {
-    head.miscounted == bad.entry and are_sound(ranges_in(head), head.size, file_size)
+  index = index_of(head, bad.entry)
+  has_entry(head, bad.entry)
+    and are_sound(ranges[..index], head.size, file_size)
+    and not are_sound(ranges[..index + 1], head.size, file_size)
+    and has_fault(ranges[index], bad.fault, head, file_size)
+}
+
+// A range with several faults is blamed for the one that's listed first here.
+spec fn has_fault(range: Range, fault: Fault, head: Head, file_size: Int) -> Bool {
+  is_inside = range.offset + range.size <= file_size
+  is_in_head = range.size > 0 and range.offset < head.size
+  match fault {
+    :outside_file => not is_inside
+    :overlaps_head => is_inside and is_in_head
+    :overlaps(other) => is_inside and not is_in_head and is_first_overlapped(other, range, head)
+    :miscounted => false
+  }
+}
+
+spec fn is_first_overlapped(other: EntryId, range: Range, head: Head) -> Bool {
+  index = index_of(head, other)
+  has_entry(head, other)
+    and share_a_byte(ranges_in(head)[index], range)
+    and every i in 0..index { not share_a_byte(ranges_in(head)[i], range) }
+}
+
+pub fn first_bad_entry(head: Head, file_size: Size) -> BadEntry? {
+  claim (result is none) == is_sound(head, file_size)
+  claim if result is some(bad) { is_first_bad(bad, head, file_size) }
+
+  // An entry is never said to overlap itself, or one that comes after it.
+  claim if result is some(bad) and bad.fault is :overlaps(other) {
+    index_of(head, other) < index_of(head, bad.entry)
   }
 
   ranges = head.ranges()
