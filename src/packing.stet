@@ -147,6 +147,22 @@ pub spec fn has_same_bytes(output: [u8], target: Range, input: [u8], source: Ran
 
 pub spec fn covers(range: Range, at: Int) -> Bool { range.offset <= at < range.offset + range.size }
 
+// Whether the output's byte `at` is in `target`, and is the input's at the same place in `source`.
+pub spec fn is_copied_from(
+  output: [u8],
+  at: Int,
+  target: Range,
+  input: [u8],
+  source: Range,
+) -> Bool {
+  from = source.offset + at - target.offset
+  0 <= at < output.size
+    and covers(target, at)
+    and covers(source, from)
+    and from < input.size
+    and output[at] == input[from]
+}
+
 // Once the input has reached the end of every range, the output has them all, and nothing else.
 pub proof fn output_is_the_ranges(packer: Packer) {
   require every source in packer.sources { source.offset + source.size <= packer.input.size }
@@ -158,4 +174,27 @@ pub proof fn output_is_the_ranges(packer: Packer) {
   claim every at in 0..packer.output.size {
     any target in packer.targets { covers(target, at) }
   }
+}
+
+// However little of the input has come, each byte of the output is from its place in a range.
+pub proof fn output_is_from_the_ranges(packer: Packer, at: Int) {
+  require 0 <= at < packer.output.size
+  claim any i in 0..packer.sources.size {
+    is_copied_from(packer.output, at, packer.targets[i], packer.input, packer.sources[i])
+  }
+
+  piece = packer.pieces[piece_at(packer.pieces, at)]
+  prove piece.from + at - piece.to < packer.input.size
+  prove packer.output[at] == packer.input[piece.from + (at - piece.to)]
+  prove any i in 0..packer.sources.size { moves(piece, packer.sources[i], packer.targets[i]) }
+}
+
+// Returns the index of the piece that has the output's byte `at`.
+spec fn piece_at(pieces: [Piece], at: Int) -> Int {
+  require are_packed(pieces), 0 <= at < end_of(pieces)
+  claim 0 <= result < pieces.size
+    and pieces[result].to <= at < pieces[result].to + pieces[result].size
+
+  last = pieces.size - 1
+  if pieces[last].to <= at { last } else { piece_at(pieces[..last], at) }
 }

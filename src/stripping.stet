@@ -2,11 +2,12 @@
 // head, and then the kept notes and the segments with nothing between them.
 import ./container { Head, Note, Segment }
 import ./note_rules { Rule, is_forbidden, must_strip }
-import ./packing { Packer, covers, has_same_bytes }
-import ./ranges { Range, none_overlap }
+import ./packing { Packer, covers, has_same_bytes, is_copied_from }
+import ./ranges { Range, none_overlap, share_a_byte }
 import ./table_check { BadEntry, first_bad_entry, is_sound, ranges_in }
 
 pub type Stripper {
+  pub readonly rules: ProofOnly<List<Rule>>,
   pub readonly original: Head,
 
   // The original head without the stripped notes, and the same with its offsets rewritten.
@@ -20,8 +21,19 @@ pub type Stripper {
 }
   claim @head_bytes.size == @stored.size and @packer.sources == ranges_in(@kept)
   claim every range in ranges_in(@kept) { ranges_in(@original).has(range) }
+  claim @kept.notes == @original.notes.filter(note => not is_forbidden(@rules, note))
+  claim @kept.segments == @original.segments
+  claim every range in ranges_in(@kept) { has_no_secret(range, @original, @rules) }
   claim is_moved(@kept, @stored, @packer.targets)
+  claim @stored.size == 24 + 52 * @stored.notes.size + 24 * @stored.segments.size
   claim container.has_tables(@head_bytes, @stored.notes, @stored.segments)
+
+// Whether the range shares no byte with the head, or with any note that matches a rule.
+spec fn has_no_secret(range: Range, head: Head, rules: [Rule]) -> Bool {
+  (range.size == 0 or range.offset >= head.size) and every note in head.notes {
+    if is_forbidden(rules, note) { not share_a_byte(range, note.range) }
+  }
+}
 
 // Whether `stored` has the entries of `kept`, each at its target after the head.
 spec fn is_moved(kept: Head, stored: Head, targets: [Range]) -> Bool {
@@ -53,6 +65,8 @@ pub fn Stripper.start(head: Head, rules: [Rule], max_size: Size) -> Stripper? {
   claim (result is not none) == is_sound(head, max_size)
   claim if result is some(stripper) {
     stripper.original == head
+      and stripper.rules == rules
+      and stripper.stored_file() == stripper.head_bytes
       and stripper.uploaded_file() == []
       and stripper.kept.notes == head.notes.filter(note => not is_forbidden(rules, note))
       and stripper.kept.segments == head.segments
@@ -69,7 +83,7 @@ pub fn Stripper.start(head: Head, rules: [Rule], max_size: Size) -> Stripper? {
   packer = Packer(kept.ranges())
   stored = moved(kept, packer.targets)
   head_bytes = container.write_head(stored.notes, stored.segments)
-  Stripper { original: head, kept, stored, head_bytes, packer }
+  Stripper { rules: proof_only(rules), original: head, kept, stored, head_bytes, packer }
 }
 
 fn moved(kept: Head, targets: [Range]) -> Head {
@@ -96,6 +110,7 @@ pub fn Stripper.push(edit self, chunk: [u8]) -> List<u8> {
   claim @uploaded_file() == (old self).uploaded_file() + chunk
   claim @stored_file() == (old self).stored_file() + result
   claim @original == old @original and @kept == old @kept and @stored == old @stored
+  claim @rules == old @rules
 
   @packer.push(chunk)
 }
@@ -121,4 +136,33 @@ pub fn Stripper.refusal(self) -> BadEntry? {
   if first_bad_entry(@original, @packer.input_size) is some(bad) { return bad }
   proof packing.output_is_the_ranges(@packer)
   none
+}
+
+// Whether all that has been returned after the head was copied from ranges that have no secret.
+pub spec fn Stripper.has_leaked_nothing(self) -> Bool {
+  every at in @stored.size..@stored_file().size {
+    any i, source in ranges_in(@kept) {
+      has_no_secret(source, @original, @rules)
+        and is_copied_from(@stored_file(), at, ranges_in(@stored)[i], @uploaded_file(), source)
+    }
+  }
+}
+
+// This holds partway through too, since an upload is written before it's known to be whole.
+pub proof fn nothing_ever_leaks(stripper: Stripper) {
+  claim stripper.has_leaked_nothing()
+
+  prove every at in 0..stripper.packer.output.size {
+    any i in 0..stripper.packer.sources.size {
+      is_copied_from(
+        stripper.packer.output,
+        at,
+        stripper.packer.targets[i],
+        stripper.packer.input,
+        stripper.packer.sources[i],
+      )
+    }
+  } by {
+    packing.output_is_from_the_ranges(stripper.packer, at)
+  }
 }
