@@ -140,6 +140,20 @@ pub proof fn a_file_has_one_head(file: [u8], a: Head, b: Head) {
   claim a == b
 }
 
+// So a head can be read from the start of a file, before the rest has arrived.
+pub proof fn head_outlasts_more_bytes(head: Head, file: [u8], more: [u8]) {
+  require is_head_of(head, file), head.size <= file.size
+  claim is_head_of(head, file + more)
+}
+
+pub proof fn tables_are_the_head(file: [u8], head: Head) {
+  require has_tables(file, head.notes, head.segments), head.miscounted is none
+  require head.size == 24 + 52 * head.notes.size + 24 * head.segments.size
+  require head.notes.size <= 65_536, head.segments.size <= 65_536
+  require every note in head.notes { not note.owner.has(0) }
+  claim is_head_of(head, file)
+}
+
 // What the header says of one table.
 data TableShape { count: u32, size: u32 }
 

@@ -19,7 +19,7 @@ pub type Packer {
   pub readonly input: ProofOnly<List<u8>> = proof_only([]),
   pub readonly output: ProofOnly<List<u8>> = proof_only([]),
 }
-  claim is_plan(@sources, @targets, @pieces)
+  claim none_overlap(@sources) and is_plan(@sources, @targets, @pieces)
   claim @input_size == @input.size and @next <= @pieces.size
   claim every j in 0..@next { @pieces[j].from + @pieces[j].size <= @input.size }
   claim if @next < @pieces.size {
@@ -171,6 +171,7 @@ pub proof fn output_is_the_ranges(packer: Packer) {
     has_same_bytes(packer.output, packer.targets[i], packer.input, packer.sources[i])
   }
 
+  claim none_overlap(packer.targets)
   claim every at in 0..packer.output.size {
     any target in packer.targets { covers(target, at) }
   }

@@ -1,10 +1,10 @@
 // Turns an uploaded dump into the one that's stored, a chunk at a time. The stored dump has a new
 // head, and then the kept notes and the segments with nothing between them.
-import ./container { Head, Note, Segment }
+import ./container { Head, Note, Segment, is_head_of }
 import ./note_rules { Rule, is_forbidden, must_strip }
 import ./packing { Packer, covers, has_same_bytes, is_copied_from }
 import ./ranges { Range, none_overlap, share_a_byte }
-import ./table_check { BadEntry, first_bad_entry, is_sound, ranges_in }
+import ./table_check { BadEntry, first_bad_entry, is_first_bad, is_sound, ranges_in }
 
 pub type Stripper {
   pub readonly rules: ProofOnly<List<Rule>>,
@@ -26,6 +26,7 @@ pub type Stripper {
   claim every range in ranges_in(@kept) { has_no_secret(range, @original, @rules) }
   claim is_moved(@kept, @stored, @packer.targets)
   claim @stored.size == 24 + 52 * @stored.notes.size + 24 * @stored.segments.size
+  claim @stored.miscounted is none
   claim container.has_tables(@head_bytes, @stored.notes, @stored.segments)
 
 // Whether the range shares no byte with the head, or with any note that matches a rule.
@@ -118,24 +119,9 @@ pub fn Stripper.push(edit self, chunk: [u8]) -> List<u8> {
 // Call this once the upload has ended, and keep the stored dump only if it returns none.
 pub fn Stripper.refusal(self) -> BadEntry? {
   claim (result is none) == is_sound(@original, @uploaded_file().size)
+  claim if result is some(bad) { is_first_bad(bad, @original, @uploaded_file().size) }
 
-  // Each kept note and each segment has its original bytes, at the offset that the new head gives.
-  claim if result is none {
-    has_same_entries(@kept, @stored) and every i, source in ranges_in(@kept) {
-      has_same_bytes(@stored_file(), ranges_in(@stored)[i], @uploaded_file(), source)
-    }
-  }
-
-  // Nothing else follows the head, so a stripped note's bytes can't linger between the others.
-  claim if result is none {
-    every at in @stored.size..@stored_file().size {
-      any range in ranges_in(@stored) { covers(range, at) }
-    }
-  }
-
-  if first_bad_entry(@original, @packer.input_size) is some(bad) { return bad }
-  proof packing.output_is_the_ranges(@packer)
-  none
+  first_bad_entry(@original, @packer.input_size)
 }
 
 // Whether all that has been returned after the head was copied from ranges that have no secret.
@@ -165,4 +151,79 @@ pub proof fn nothing_ever_leaks(stripper: Stripper) {
   } by {
     packing.output_is_from_the_ranges(stripper.packer, at)
   }
+}
+
+// SPEC.md's rule, about the two files' bytes. `original` and `stored` are their heads.
+pub spec fn is_stripped(
+  output: [u8],
+  stored: Head,
+  input: [u8],
+  original: Head,
+  rules: [Rule],
+) -> Bool {
+  kept = original.notes.filter(note => not is_forbidden(rules, note))
+  is_head_of(original, input)
+    and is_sound(original, input.size)
+    and is_head_of(stored, output)
+    and is_sound(stored, output.size)
+    and (every note in stored.notes { not is_forbidden(rules, note) })
+    and has_same_notes(output, stored.notes, input, kept)
+    and has_same_segments(output, stored.segments, input, original.segments)
+    and has_no_filler(output, stored)
+}
+
+spec fn has_same_notes(output: [u8], stored: [Note], input: [u8], kept: [Note]) -> Bool {
+  stored.size == kept.size and every i, note in kept {
+    stored[i].owner == note.owner
+      and stored[i].note_type == note.note_type
+      and has_same_bytes(output, stored[i].range, input, note.range)
+  }
+}
+
+spec fn has_same_segments(output: [u8], stored: [Segment], input: [u8], kept: [Segment]) -> Bool {
+  stored.size == kept.size and every i, segment in kept {
+    stored[i].address == segment.address
+      and has_same_bytes(output, stored[i].range, input, segment.range)
+  }
+}
+
+// Nothing else follows the head, so a stripped note's bytes can't linger between the others.
+spec fn has_no_filler(file: [u8], head: Head) -> Bool {
+  every at in head.size..file.size {
+    any range in ranges_in(head) { covers(range, at) }
+  }
+}
+
+pub proof fn a_sound_dump_is_stripped(stripper: Stripper) {
+  spec input = stripper.uploaded_file()
+  spec output = stripper.stored_file()
+
+  require is_head_of(stripper.original, input), is_sound(stripper.original, input.size)
+
+  claim is_stripped(output, stripper.stored, input, stripper.original, stripper.rules)
+
+  (kept, stored) = (stripper.kept, stripper.stored)
+  packing.output_is_the_ranges(stripper.packer)
+  nothing_ever_leaks(stripper)
+  prove has_no_filler(output, stored)
+  prove every i, source in ranges_in(kept) {
+    has_same_bytes(output, ranges_in(stored)[i], input, source)
+  }
+
+  prove every i, note in kept.notes {
+    ranges_in(kept)[i] == note.range and ranges_in(stored)[i] == stored.notes[i].range
+  }
+
+  prove has_same_notes(output, stored.notes, input, kept.notes)
+  prove every i, segment in kept.segments {
+    ranges_in(kept)[kept.notes.size + i] == segment.range
+      and ranges_in(stored)[kept.notes.size + i] == stored.segments[i].range
+  }
+
+  prove has_same_segments(output, stored.segments, input, kept.segments)
+  prove none_overlap(ranges_in(stored))
+  prove is_sound(stored, output.size)
+  prove every note in stored.notes { not note.owner.has(0) }
+  container.tables_are_the_head(stripper.head_bytes, stored)
+  container.head_outlasts_more_bytes(stored, stripper.head_bytes, stripper.packer.output)
 }
