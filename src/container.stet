@@ -178,7 +178,14 @@ fn Header.segments_at(self) -> Size { header_size + Int(@notes.size) }
 fn Header.head_size(self) -> Size { @segments_at() + Int(@segments.size) }
 
 // Returns how much of a file `read_head` needs, given its first `header_size` bytes.
-pub fn head_size(file: [u8]) -> Size { read_header(file).head_size() }
+pub fn head_size(file: [u8]) -> Size {
+  claim succeeds == has_usable_header(file)
+  claim if succeeds {
+    result == 24 + Int(file.load_le32(12)) + Int(file.load_le32(20))
+  }
+
+  read_header(file).head_size()
+}
 
 // `file` has at least the first `head_size` bytes, or else it's the whole file.
 pub fn read_head(file: [u8]) -> Head {

@@ -1,53 +1,105 @@
 // Reads a dump from a stream and gives the stripped dump as another. Only the head and one chunk
 // are in memory at a time, and a stripped note's bytes go no further than here.
 import error
-import streams
-import ./container { BadHeader, EntryId, Head }
+import ./container { BadHeader, EntryId, Head, has_usable_header, is_head_of }
+import ./incoming { Incoming, Source }
 import ./note_rules { Rule }
-import ./stripping { Stripper }
-import ./table_check { BadEntry, first_bad_entry, is_sound }
-
-// Returns the upload's next bytes, or none at its end.
-type Source = fn() -> List<u8>? fails error.Error
+import ./stripping { Stripper, is_stripped }
+import ./table_check { BadEntry, first_bad_entry, is_first_bad }
 
 pub type Intake {
+  pub readonly upload: Incoming,
   pub readonly stripper: Stripper,
-  unread: streams.Buffer,
-  is_head_sent: Bool = false,
+
+  // All that `next` has returned, and what it has still to return of the chunks that held the head.
+  pub readonly given: ProofOnly<List<u8>> = proof_only([]),
+  waiting: List<u8>,
+}
+  claim @stripper.uploaded_file() == @upload.received
+  claim @stripper.stored_file() == @given + @waiting
+  claim is_head_of(@stripper.original, @upload.received)
+  claim @stripper.original.size <= @upload.received.size
+
+// Whether the upload has ended, and all that `next` has returned is that upload stripped by
+// `rules`.
+pub spec fn Intake.has_stripped_by(self, rules: [Rule]) -> Bool {
+  @upload.has_ended
+    and is_stripped(@given, @stripper.stored, @upload.received, @stripper.original, rules)
 }
 
 // `source` has to fail rather than give more than `max_size` bytes.
 pub fn Intake.start(rules: [Rule], max_size: Size, source: Source) -> Intake {
-  var unread = streams.Buffer.new()
-  head = read_head(edit unread, source) catch BadHeader(problem) { fail header_error(problem) }
-  if Stripper.start(head, rules, max_size) is some(stripper) { return Intake { stripper, unread } }
+  claim if succeeds { result.stripper.rules == rules and result.given == [] }
+
+  // A sound dump isn't refused, since each of these two has to show what's wrong with it.
+  claim if fails {
+    Incoming.next failed _ or header_error called or entry_error called
+  }
+
+  var upload = Incoming(), start = List<u8>()
+  upload.fill(edit start, container.header_size, source)
+  size = container.head_size(start) catch problem { fail header_error(problem, upload) }
+  upload.fill(edit start, size, source)
+  head = container.read_head(start) catch problem { fail header_error(problem, upload) }
+  if Stripper.start(head, rules, max_size) is some(fresh) {
+    var stripper = fresh
+    kept = stripper.push(start)
+    waiting = stripper.head_bytes + kept
+    return Intake { upload, stripper, waiting }
+  }
 
   // An earlier entry may turn out to be outside the file, so the refusal waits for its size.
-  var file_size: Size = 0
-  while unread.next(source) is some(chunk) { file_size += chunk.size }
-  fail entry_error(first_bad_entry(head, file_size) else panic("a smaller file is no sounder"))
-}
+  var file_size: Size = start.size
+  loop {
+    invariant file_size == upload.received.size and is_head_of(head, upload.received)
+    invariant upload.has_ended or head.size <= file_size
 
-fn read_head(edit unread: streams.Buffer, source: Source) -> Head {
-  _ = unread.fill(container.header_size, source)
-  _ = unread.fill(container.head_size(unread.buffered()), source)
-  container.read_head(unread.buffered())
+    spec earlier = upload.received
+    chunk = upload.next(source) else break
+    proof container.head_outlasts_more_bytes(head, earlier, chunk)
+    file_size += chunk.size
+  }
+
+  bad = first_bad_entry(head, file_size) else panic("a smaller file is no sounder")
+  fail entry_error(bad, head, upload)
 }
 
 // Returns the stripped dump's next bytes, or none at its end.
 pub fn Intake.next(edit self, source: Source) -> List<u8>? {
-  // A file is saved only once its stream has ended, and this one ends only if the dump is sound.
-  claim if succeeds and result is none {
-    is_sound(@stripper.original, @stripper.uploaded_file().size)
+  claim @stripper.rules == old @stripper.rules
+  claim if succeeds {
+    @given == if result is some(bytes) { old @given + bytes } else { old @given }
   }
 
-  if not replace(edit @is_head_sent, true) { return copy @stripper.head_bytes }
-  if @unread.next(source) is some(chunk) { return @stripper.push(chunk) }
-  if @stripper.refusal() is some(bad) { fail entry_error(bad) }
-  none
+  claim if fails { Incoming.next failed _ or entry_error called }
+
+  // Whatever becomes of the upload, what's given is the start of a file that holds no secret.
+  claim @stripper.has_leaked_nothing() by { stripping.nothing_ever_leaks(@stripper) }
+
+  // A file is saved only once its stream has ended.
+  claim if succeeds and result is none { @has_stripped_by(@stripper.rules) }
+
+  var bytes = replace(edit @waiting, [])
+  if bytes.is_empty() {
+    spec earlier = @upload.received
+    chunk = @upload.next(source) else {
+      if @stripper.refusal() is some(bad) { fail entry_error(bad, @stripper.original, @upload) }
+      proof stripping.a_sound_dump_is_stripped(@stripper)
+      return none
+    }
+
+    proof container.head_outlasts_more_bytes(@stripper.original, earlier, chunk)
+    bytes = @stripper.push(chunk)
+  }
+
+  @given = proof_only(@given + bytes)
+  bytes
 }
 
-fn header_error(problem: BadHeader) -> error.Error {
+fn header_error(problem: BadHeader, _upload: Incoming) -> error.Error {
+  proved require _upload.has_ended or _upload.received.size >= container.header_size
+  proved require not has_usable_header(_upload.received)
+
   match problem {
     :not_a_dump => error.new(422, "the file doesn't begin with a dump's header", code: "{problem}")
     :unknown_version => error.new(422, "only version 1 of the format is known", code: "{problem}")
@@ -56,7 +108,11 @@ fn header_error(problem: BadHeader) -> error.Error {
   }
 }
 
-fn entry_error(bad: BadEntry) -> error.Error {
+fn entry_error(bad: BadEntry, _head: Head, _upload: Incoming) -> error.Error {
+  // The entry that's named is the first bad one of the whole upload.
+  proved require _upload.has_ended and is_head_of(_head, _upload.received)
+  proved require is_first_bad(bad, _head, _upload.received.size)
+
   reason: error.Sentence = match bad.fault {
     :outside_file => "its range isn't inside the file"
     :overlaps_head => "its range overlaps the header or the tables"
