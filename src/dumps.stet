@@ -98,7 +98,7 @@ fn send_file(_: SignedIn<Text>, edit out: http.Stream, request: Request, app: Na
 fn delete(caller: SignedIn<Text>, request: Request, app: Name, id: Str) -> Response {
   database.write(request, caller, (state, _) => {
     if not state.dumps.has((app, id)) { fail error.not_found() }
-    state.dumps.remove((app, id))
+    state.remove_dump(app, id)
     http.empty(204)
   })
 }

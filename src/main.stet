@@ -14,8 +14,12 @@ import ./apps
 import ./dumps
 import ./engineers
 import ./machines
-import ./state { database }
+import ./state { database, State }
 import ./uploads
+
+// So the claims of these two functions cover every dump.
+claim never uses State.insert_dump except [uploads.add_dump]
+claim never uses uploads.add_dump except [uploads.upload]
 
 // Each application's quota. The library's default would be less than one large dump.
 const quota = attachments.Options { max_bytes_per_owner: 1 << 40, max_files_per_owner: 1_000_000 }

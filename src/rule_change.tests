@@ -1,10 +1,13 @@
-// Changes an application's rules while an upload is paused at a chosen byte.
+// Changes an application's rules while an upload is on its way, mostly by pausing it at a chosen
+// byte.
 import multipart
+import tasks
 import server/scenarios {
-  Reply, TestClient, count_files_containing, count_writes_containing, stored_rows, write_bytes,
+  Reply, TestClient, count_files_containing, count_writes_containing, stored_rows, wait,
+  write_bytes,
 }
 import ./samples { dump, note }
-import ./scenes { set_up, with_server }
+import ./scenes { crash, download, send_dump, set_up, stripped_crash, with_server }
 
 with scenarios
 
@@ -77,5 +80,34 @@ test "an upload carries on if the same rules are sent again, or another applicat
 
     expect send(request[pause..]).bytes().starts_with("HTTP/1.1 201")
     expect count_files_containing("swordfish") == 1
+  })
+}
+
+test "an upload that ends as a rule is set is stripped by the version that it names, or refused" {
+  with_server(() => {
+    (admin, rig) = set_up()
+    head_start = each(0ms, 1ms, 5ms)
+    (reply, _) = simulate(
+      only: [],
+      () => tasks.all(
+        () => {
+          wait(head_start)
+          send_dump(rig, crash())
+        },
+        () => admin.put("/apps/editor", `{"rules":[{"type":1}]}`),
+      ),
+    )
+
+    if reply.status() == 409 {
+      expect stored_rows("dumps").is_empty() and count_files_containing("registers") == 0
+    } else {
+      expected = if reply.int_at("rules_version") == 1 {
+        stripped_crash()
+      } else {
+        dump([], [copy "the stack".bytes])
+      }
+
+      expect download(admin, reply).bytes() == expected
+    }
   })
 }

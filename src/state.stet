@@ -65,13 +65,20 @@ pub type State {
   pub machines: store.Table<Text, Machine> = store.Table(),
 
   // The key is the application and an id. Ids rise with time.
-  pub dumps: store.Table<(Text, Text), Dump, store.InMemory, DumpIndexes> = store.Table(),
+  pub readonly dumps: store.Table<(Text, Text), Dump, store.InMemory, DumpIndexes> = store.Table(),
 
   // One empty file, which `keep_placeholder_file` explains.
   placeholder: store.Table<Text, Placeholder> = store.Table(),
 }
 
 pub State is store.Tables
+
+// Other modules have no other way to add a dump, and main.stet lets only the upload route use it.
+pub fn State.insert_dump(edit self, app: Str, id: Str, dump: Dump) {
+  @dumps.insert((app, id), dump)
+}
+
+pub fn State.remove_dump(edit self, app: Str, id: Str) { @dumps.remove((app, id)) }
 
 pub const database = saved_state.Database<State>.new()
 
@@ -111,6 +118,11 @@ pub State is saved_state.Stored {
     kept_is_current =
       tx.keeps_rule("a dump is saved only under the rules that stripped it", is_current)
     proved require kept_is_current
+
+    // Otherwise a dump could be given a newer version without being stripped again.
+    is_unedited = dumps.all_changes(before.dumps, (_, was, now) => was is none or now is none)
+    kept_is_unedited = tx.keeps_rule("a stored dump is never edited", is_unedited)
+    proved require kept_is_unedited
   }
 }
 

@@ -6,6 +6,10 @@ import ./note_rules { Rule }
 fn is_allowed(make_edit: fn(edit State)) -> Bool {
   var before = State {}
   before.apps.put("editor", App { rules: [Rule { note_type: 6 }], rules_version: 2 })
+  is_allowed_from(before, make_edit)
+}
+
+fn is_allowed_from(before: State, make_edit: fn(edit State)) -> Bool {
   var after = copy before, tx = saved_state.fake_tx("ann", Moment.epoch())
   make_edit(edit after)
   saved_state.run_rules(before, after, edit tx)
@@ -35,4 +39,12 @@ test "a dump is saved only under the rules that stripped it" {
   expect is_allowed(state => state.dumps.insert(("editor", "a"), dump_under(2)))
   expect not is_allowed(state => state.dumps.insert(("editor", "a"), dump_under(1)))
   expect not is_allowed(state => state.dumps.insert(("shell", "a"), dump_under(2)))
+}
+
+test "a stored dump can be deleted, but not edited" {
+  var before = State {}
+  before.apps.put("editor", App { rules: [], rules_version: 2 })
+  before.insert_dump("editor", "a", dump_under(1))
+  expect is_allowed_from(before, state => state.remove_dump("editor", "a"))
+  expect not is_allowed_from(before, state => state.dumps.put(("editor", "a"), dump_under(2)))
 }

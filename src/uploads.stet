@@ -9,7 +9,7 @@ import server/saved_state { Tx }
 import server/verbs { Verbs }
 import ./dumps
 import ./intake { Intake }
-import ./state { database, Dump, Label, Name, State }
+import ./state { database, App, Dump, Label, Name, State }
 
 const max_upload_size = 4 << 30
 
@@ -25,6 +25,13 @@ pub fn add_routes(edit router: http.Router<Text>) {
 }
 
 fn upload(caller: SignedIn<Text>, edit out: http.Stream, request: Request, app: Name) {
+  // A dump is recorded only once its whole upload has been stripped by the rules of `stripped_by`.
+  claim before add_dump(_, _, name, stripped_by, dump) {
+    name == app
+      and dump.rules_version == stripped_by.rules_version
+      and any Intake.next(stream) returned none { stream.has_stripped_by(stripped_by.rules) }
+  }
+
   machine =
     api_keys.team_of(database.members(), caller) else fail error.new(401, code: "key_revoked")
 
@@ -60,13 +67,13 @@ fn upload(caller: SignedIn<Text>, edit out: http.Stream, request: Request, app: 
       chunk = intake.next(() => form.next_chunk(() => out.next_chunk(request)))
 
       // This comes after the wait for the chunk, since a rule may have been set during it.
-      check_rules(database.state(), app, current.rules_version)
+      check_rules(database.state(), app, current)
       chunk
     },
     database,
     (state, tx, file) => {
       rules_version = current.rules_version
-      add_dump(edit state, edit tx, app, Dump {
+      add_dump(edit state, edit tx, app, current, Dump {
         build,
         signature,
         machine,
@@ -87,8 +94,10 @@ fn label_in(edit form: multipart.Reader, name: Str) -> Label {
   error.check_field(name, Label.of(text), "must have 1 to 1,000 bytes")
 }
 
-fn check_rules(state: State, app: Str, rules_version: Int) {
-  if state.apps.read(app, it => it.rules_version) != rules_version {
+fn check_rules(state: State, app: Str, stripped_by: App) {
+  claim succeeds == (state.apps.row(app) == stripped_by)
+
+  if state.apps.read(app, it => it == stripped_by) != true {
     fail error.conflict(
       "the rules changed during the upload, so send it again",
       code: "rules_changed",
@@ -96,8 +105,13 @@ fn check_rules(state: State, app: Str, rules_version: Int) {
   }
 }
 
-fn add_dump(edit state: State, edit tx: Tx, app: Str, dump: Dump) -> Response {
-  check_rules(state, app, dump.rules_version)
+fn add_dump(edit state: State, edit tx: Tx, app: Str, stripped_by: App, dump: Dump) -> Response {
+  // The application has those very rules in the change that adds the record.
+  claim before State.insert_dump(tables, name, _, inserted) {
+    name == app and identical(inserted, dump) and tables.apps.row(app) == stripped_by
+  }
+
+  check_rules(state, app, stripped_by)
 
   // A reporter that got no reply sends the dump again. No row takes the second file, so it's
   // deleted.
@@ -106,6 +120,6 @@ fn add_dump(edit state: State, edit tx: Tx, app: Str, dump: Dump) -> Response {
   }
 
   id = tx.new_id()
-  state.dumps.insert((app, id), dump)
+  state.insert_dump(app, id, dump)
   http.json_of(201, dumps.view(app, id, dump))
 }
