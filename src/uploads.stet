@@ -32,6 +32,16 @@ fn upload(caller: SignedIn<Text>, edit out: http.Stream, request: Request, app: 
       and any Intake.next(stream) returned none { stream.has_stripped_by(stripped_by.rules) }
   }
 
+  // The store's file is the only one that's written, and it gets one stream from its first byte.
+  claim never uses files except [attachments.create, saved_state.Store]
+  claim Intake.start.calls.size <= 1
+  claim before attachments.create { Intake.next never called and attachments.create never called }
+
+  // The rules that are checked are the ones that the stream is stripped by.
+  claim before check_rules(_, name, stripped_by) {
+    name == app and any Intake.start(used) returned _ { used == stripped_by.rules }
+  }
+
   machine =
     api_keys.team_of(database.members(), caller) else fail error.new(401, code: "key_revoked")
 
@@ -64,9 +74,18 @@ fn upload(caller: SignedIn<Text>, edit out: http.Stream, request: Request, app: 
     database.upload_folder(),
     max_upload_size,
     () => {
-      chunk = intake.next(() => form.next_chunk(() => out.next_chunk(request)))
+      // The store is given each of the stream's chunks, just as it came.
+      claim Intake.next.calls.size <= 1
+      claim if succeeds { last Intake.next returned next and next == result }
 
-      // This comes after the wait for the chunk, since a rule may have been set during it.
+      // The rules are looked up after the wait for the chunk, since one may be set during it.
+      claim if succeeds {
+        after Intake.next returned _ {
+          any saved_state.Database<State>.state returned tables { tables.apps.row(app) == current }
+        }
+      }
+
+      chunk = intake.next(() => form.next_chunk(() => out.next_chunk(request)))
       check_rules(database.state(), app, current)
       chunk
     },
