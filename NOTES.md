@@ -35,7 +35,8 @@
 - Bytes that are in no note and no segment aren't stored.
 - An upload with the same application, machine, build, signature and stripped bytes as a stored dump
   is a repeat. It gets 200 and that dump's record, where a new one gets 201.
-- What a crash leaves of an upload is never listed, and is deleted at the next start.
+- What a crash leaves of an upload is never listed, and is deleted at the next start. A power cut
+  before its first byte is written may leave an empty file for good.
 - A machine's key can upload for any application, and outlasts the engineer who made it.
 - Dumps are kept until an engineer deletes them. An application can't be deleted.
 - An upload can have 4 GiB, and each table 65,536 entries. An application can have 200 rules, and

@@ -14,7 +14,7 @@ import ./apps
 import ./dumps
 import ./engineers
 import ./machines
-import ./state { database, State }
+import ./state { database, DataFolder, State }
 import ./uploads
 
 // So the claims of these two functions cover every dump.
@@ -49,7 +49,9 @@ fn main() {
 
   // Check the settings first, since opening the data may upgrade it, and that can't be undone.
   http_config.validate(host)
-  with saved_state.Store = database.open(saved_state.Options { files: quota }) {
+  folder = settings.path("DATA") else "data"
+  with saved_state.Store = database.open(saved_state.Options { files: quota }),
+      settings.Given = settings.give(DataFolder { path: folder }) {
     members.add_admin_from_env("ADMIN_NAME", "ADMIN_PASSWORD", database)
     state.keep_placeholder_file()
     cores.each(config.core_count(port), _ => {

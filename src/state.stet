@@ -1,4 +1,6 @@
 // The stored data, and the rules that every change to it has to follow.
+import io
+import settings
 import server/attachments
 import server/rules
 import server/saved_state { Tx }
@@ -96,6 +98,17 @@ pub fn keep_placeholder_file() {
     database,
     (state, _, file) => { state.placeholder.put("empty", Placeholder { file }) },
   )
+}
+
+pub data DataFolder { path: Path }
+
+// The store deletes a file that has no row only if it finds that file's mark in this folder. It
+// doesn't sync the mark until the file is whole, so a power cut could lose the mark and leave the
+// dump on the disk for good. Call this once the file has been made, and before it gets any bytes.
+pub fn sync_unfinished_marks() {
+  io.sync("{settings.Given<DataFolder>.get().path}/blobs/-unfinished") catch e {
+    fail e.no_effect_error()
+  }
 }
 
 pub State is saved_state.Stored {

@@ -1,5 +1,6 @@
 // The route by which a machine's reporter uploads a dump.
 import error
+import io
 import multipart
 import server/api_keys
 import server/attachments
@@ -9,7 +10,7 @@ import server/saved_state { Tx }
 import server/verbs { Verbs }
 import ./dumps
 import ./intake { Intake }
-import ./state { database, App, Dump, Label, Name, State }
+import ./state { database, sync_unfinished_marks, App, Dump, Label, Name, State }
 
 const max_upload_size = 4 << 30
 
@@ -33,7 +34,7 @@ fn upload(caller: SignedIn<Text>, edit out: http.Stream, request: Request, app: 
   }
 
   // The store's file is the only one that's written, and it gets one stream from its first byte.
-  claim never uses files except [attachments.create, saved_state.Store]
+  claim never uses files except [attachments.create, saved_state.Store, io.sync]
   claim Intake.start.calls.size <= 1
   claim before attachments.create { Intake.next never called and attachments.create never called }
 
@@ -68,6 +69,7 @@ fn upload(caller: SignedIn<Text>, edit out: http.Stream, request: Request, app: 
   notes_stripped = intake.stripper.original.notes.size - notes_kept
 
   // The file is synced before its row is saved, and is deleted if the row never is.
+  var is_new_file = true
   response = attachments.create(
     rules.caller(caller),
     app,
@@ -85,6 +87,7 @@ fn upload(caller: SignedIn<Text>, edit out: http.Stream, request: Request, app: 
         }
       }
 
+      if replace(edit is_new_file, false) { sync_unfinished_marks() }
       chunk = intake.next(() => form.next_chunk(() => out.next_chunk(request)))
       check_rules(database.state(), app, current)
       chunk
