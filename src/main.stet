@@ -25,6 +25,12 @@ claim never uses uploads.add_dump except [uploads.upload]
 const quota = attachments.Options { max_bytes_per_owner: 1 << 40, max_files_per_owner: 1_000_000 }
 
 fn add_routes(edit router: http.Router<Text>) {
+  claim before http.Router.adds(_, route, _) {
+    route.entry is :credential | :staff
+      or route.text == "POST /login"
+      or route.text == "GET /healthz"
+  }
+
   engineers.add_routes(edit router)
   machines.add_routes(edit router)
   apps.add_routes(edit router)

@@ -33,6 +33,13 @@ fn upload(caller: SignedIn<Text>, edit out: http.Stream, request: Request, app: 
       and any Intake.next(stream) returned none { stream.has_stripped_by(stripped_by.rules) }
   }
 
+  // It's filed under the machine whose key the caller has.
+  claim before add_dump(_, _, _, _, dump) {
+    any api_keys.team_of(_, sender) returned team {
+      identical(sender, caller) and team == dump.machine
+    }
+  }
+
   // The store's file is the only one that's written, and it gets one stream from its first byte.
   claim never uses files except [attachments.create, saved_state.Store, io.sync]
   claim Intake.start.calls.size <= 1
