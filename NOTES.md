@@ -25,8 +25,8 @@
 ## Other rules
 - An upload for an application that has no rules yet gets 404, so that a misspelled name can't store
   a dump unstripped. An empty list of rules counts, and strips nothing.
-- If the rules change during an upload, no more of it is written, and what was is deleted when its
-  next bytes arrive. It gets 409 `rules_changed`, and has to be sent again.
+- If the rules change during an upload, no more of it is written, and what was is deleted at its
+  next chunk or its timeout. It gets 409 `rules_changed`, and has to be sent again.
 - An owner's name ends at its first NUL, and a rule has to match it exactly, case included.
 - Segments' ranges are checked like the notes', and come after them when the first bad entry is
   chosen. Of two entries that overlap, the later one is bad.

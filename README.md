@@ -3,7 +3,7 @@
 An HTTP service that takes core dumps from test machines. It checks each dump's tables, strips the
 notes that its application's rules name, rewrites the offsets and stores the result. Engineers list
 and download dumps by application, build and crash signature. A dump is stripped as it streams in,
-so it needn't fit in memory, and a stripped note never reaches the disk.
+so it needn't fit in memory, and a note that the rules strip never reaches the disk.
 
 ## Running it
 
@@ -64,23 +64,49 @@ Numbers are unsigned and little-endian, and offsets count from the start of the 
 | The rest | The notes' and segments' bytes, in any order |
 
 ## What's proved, and what's tested
-These are proved of the code that checks and strips a dump, whenever it returns:
-- The check passes exactly if every range is inside the file, no two overlap, none overlaps the
-  header or the tables, and each count matches its table. Every entry before the one that it names
-  is good. If a range is at fault, it's that entry's.
-- The uploaded tables are read by the layout above, and the stored ones are written by it.
-- The stored table has no note that matches a rule, and has every other note and every segment.
-- Each of those has its original bytes at its new offset, however the upload is split into chunks.
-  Nothing else follows the tables.
-- The stream of stripped bytes comes to a clean end only if the check passes.
+The proofs cover calls that return, and take the server library's word for what its store does.
+NOTES.md has the rules that they're about.
 
-It's also proved that no route saves a dump whose record has any but its application's current
-version of the rules, and that changed rules get a new version. Both are checked at every change too.
+**The check** is proved:
+- The header and the tables are read by the layout above. The check passes exactly if every range is
+  inside the file, no two overlap, none overlaps the header or the tables, and each count matches.
+- The check and the stripper refuse no dump that passes and has a usable header.
+- A refusal names the first bad entry of the whole upload, for a reason that's true of it. For a
+  wrong count, that's the first entry that's missing or spare. For an overlap, the other entry is
+  the first one that it overlaps.
 
-These are only tested:
-- That the upload route gives that code the whole file and the application's rules, and stores what
-  comes out. Which entry a wrong count names, and the wording of refusals.
-- That a shutdown leaves the whole dump and its record, or neither. Simulations try SIGTERM, kills,
-  power cuts and a failing disk, and a script sends the built server real signals.
-- Who may call each route, and listing, downloading, deleting and repeated uploads.
+**Stripping** is proved, however the upload is split into chunks:
+- A stream that ends cleanly has given a dump in the layout above, which would pass the check. It
+  has no note that matches a rule. It has every other note and every segment, with their original
+  bytes, and nothing else follows its tables.
+- Even if the upload is cut off or refused, each byte that was given after the tables came from a
+  kept note or a segment, and none from a note that matches a rule.
+
+**The upload route** is proved to use that code:
+- It hands the store each chunk of that stream unchanged, and writes no other file.
+- It hands a chunk over only if, after the chunk arrived, the application still had the rules that
+  stripped it. So a note that arrives after its rule is set doesn't reach the disk. One that arrived
+  earlier may have, which NOTES.md has as an open question.
+- It records a dump only once the stream has ended cleanly, and only if the application has those
+  very rules in the change that saves it. The record has their version, and the machine that the
+  caller's key belongs to. No other code can add a dump.
+
+**For every route,** it's proved that changed rules get a new version, that a dump is saved only
+under the current one, and that a stored dump is never edited. Those are checked at every change
+too. It's also proved that every route but `/login` and `/healthz` asks for a token or a key.
+
+The proofs stop there, and these are only tested:
+- That the bytes which the proofs call the upload are the form's whole file, and that the store
+  saves what it's handed as that record's file.
+- That a sound dump gets past the form and the store, and that the rules which an engineer sends are
+  the ones saved.
+- How a refusal is put into words. A slow model checks that on every small case.
+- That an upload, a repeat or a deletion leaves the whole dump and its record, or neither.
+  Simulations try a kill, a power cut and a failing disk at each write and sync of a small dump, and
+  at some of a larger one's. Others try SIGTERM, and a script sends the built server real signals.
+- That an upload whose rules change gets 409, and that what was written of it is deleted.
+- Which kind of caller may use each route, and that a revoked key stores nothing.
+- That no reply or log gives away a stripped note's bytes, and that a stranger or another machine
+  can't tell what a dump holds. A dump's id may show how many came before it.
+- Listing, downloading, and a record's counts of notes.
 - The largest dump and the fullest tables, through the built server.
