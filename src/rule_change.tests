@@ -1,13 +1,12 @@
 // Changes an application's rules while an upload is on its way, mostly by pausing it at a chosen
 // byte.
-import multipart
 import tasks
 import server/scenarios {
   Reply, TestClient, count_files_containing, count_writes_containing, stored_rows, wait,
   write_bytes,
 }
 import ./samples { dump, note }
-import ./scenes { crash, download, send_dump, set_up, stripped_crash, with_server }
+import ./scenes { crash, download, raw_upload, send_dump, set_up, stripped_crash, with_server }
 
 with scenarios
 
@@ -15,17 +14,7 @@ with scenarios
 fn request_from(rig: TestClient) -> List<u8> {
   padding = note("CORE", 2, ".".repeat(300_000))
   file = dump([note("CORE", 1, "registers"), padding, note("AUXV", 6, "KEY=swordfish"), padding])
-  parts: List<multipart.Part> = [
-    :field("build", "1.0"),
-    :field("signature", "SIGSEGV"),
-    :file("dump", "core", "", file),
-  ]
-  form = multipart.encode(parts) catch e { panic("the test has a bad form: {e}") }
-
-  var head = "POST /apps/editor/dumps HTTP/1.1\r\nhost: localhost\r\n"
-  for (name, value) in rig.headers { head.add("{name}: {value}\r\n") }
-  head.add("content-type: {form.content_type}\r\ncontent-length: {form.body.size}\r\n\r\n")
-  concat([head, form.body])
+  raw_upload(rig, file, last_field: "the reporter's log ".repeat(10))
 }
 
 fn place_of(text: Str, request: [u8]) -> Size {
@@ -66,6 +55,20 @@ test "a note that came before its rule is deleted without waiting for the upload
 
     expect is_turned_away(send(request[pause..pause + 100]))
     expect count_files_containing("swordfish") == 0 and stored_rows("dumps").is_empty()
+  })
+}
+
+test "a note that came before its rule is deleted, even if only the form's last field is to come" {
+  with_server(() => {
+    (admin, rig) = set_up()
+    request = request_from(rig)
+    pause = place_of("the reporter's log", request)
+    _ = send(request[..pause])
+    expect count_files_containing("swordfish") == 1
+    expect admin.put("/apps/editor", new_rules).status() == 200
+
+    reply = send(request[pause..pause + 100])
+    expect count_files_containing("swordfish") == 0 and is_turned_away(reply)
   })
 }
 

@@ -70,6 +70,21 @@ pub fn send_dump(
   ])
 }
 
+// An upload as it goes over the wire, for a test that chooses when each of its bytes arrives.
+pub fn raw_upload(machine: TestClient, file: [u8], last_field: Str = "") -> List<u8> {
+  part = "--edge\r\ncontent-disposition: form-data; name="
+  body = concat([
+    "{part}build\r\n\r\n1.0\r\n{part}signature\r\n\r\nSIGSEGV\r\n{part}dump; filename=core\r\n\r\n",
+    file,
+    "\r\n{part}log\r\n\r\n{last_field}\r\n--edge--\r\n",
+  ])
+
+  var head = "POST /apps/editor/dumps HTTP/1.1\r\nhost: localhost\r\n"
+  for (name, value) in machine.headers { head.add("{name}: {value}\r\n") }
+  head.add("content-type: multipart/form-data; boundary=edge\r\n")
+  concat([head, "content-length: {body.size}\r\n\r\n", body])
+}
+
 pub fn download(engineer: TestClient, uploaded: Reply) -> Reply {
   engineer.get("/apps/{uploaded.text_at("app")}/dumps/{uploaded.text_at("id")}/file")
 }
