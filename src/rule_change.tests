@@ -10,10 +10,11 @@ import ./scenes { crash, download, raw_upload, send_dump, set_up, stripped_crash
 
 with scenarios
 
-// The editor's first rules keep all of these notes. The padding fills several chunks.
+// The editor's first rules keep all but the last of these notes. The padding fills several chunks.
 fn request_from(rig: TestClient) -> List<u8> {
   padding = note("CORE", 2, ".".repeat(300_000))
-  file = dump([note("CORE", 1, "registers"), padding, note("AUXV", 6, "KEY=swordfish"), padding])
+  notes = [note("CORE", 1, "registers"), padding, note("AUXV", 6, "KEY=swordfish"), padding]
+  file = dump(notes + [note("ENV", 1, "e".repeat(50))], gap: "-".repeat(50))
   raw_upload(rig, file, last_field: "the reporter's log ".repeat(10))
 }
 
@@ -68,6 +69,25 @@ test "a note that came before its rule is deleted, even if only the form's last 
     expect admin.put("/apps/editor", new_rules).status() == 200
 
     reply = send(request[pause..pause + 100])
+    expect count_files_containing("swordfish") == 0 and is_turned_away(reply)
+  })
+}
+
+// This reaches back through the form's end, a field, a stripped note and two gaps, to a kept note.
+type Unsent = Int where 1 <= it <= 500
+
+test "whatever is still to come, an upload's next byte after a new rule deletes it" (
+  unsent: Unsent,
+) {
+  with_server(() => {
+    (admin, rig) = set_up()
+    request = request_from(rig)
+    pause = request.size - unsent
+    _ = send(request[..pause])
+    expect count_files_containing("swordfish") == 1
+    expect admin.put("/apps/editor", new_rules).status() == 200
+
+    reply = send(request[pause..pause + 1])
     expect count_files_containing("swordfish") == 0 and is_turned_away(reply)
   })
 }
