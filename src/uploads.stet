@@ -46,7 +46,7 @@ fn upload(caller: SignedIn<Text>, edit out: http.Stream, request: Request, app: 
   claim before attachments.create { Intake.next never called and attachments.create never called }
 
   // The rules that are checked are the ones that the stream is stripped by.
-  claim before check_rules(_, name, stripped_by) {
+  claim before next_for_store(name, stripped_by) {
     name == app and any Intake.start(used) returned _ { used == stripped_by.rules }
   }
 
@@ -95,9 +95,7 @@ fn upload(caller: SignedIn<Text>, edit out: http.Stream, request: Request, app: 
       }
 
       if replace(edit is_new_file, false) { sync_unfinished_marks() }
-      chunk = intake.next(() => form.next_chunk(() => out.next_chunk(request)))
-      check_rules(database.state(), app, current)
-      chunk
+      next_for_store(app, current, edit intake, edit form, edit out, request)
     },
     database,
     (state, tx, file) => {
@@ -121,6 +119,28 @@ fn upload(caller: SignedIn<Text>, edit out: http.Stream, request: Request, app: 
 fn label_in(edit form: multipart.Reader, name: Str) -> Label {
   text = error.check_field(name, form.field_so_far(name), "has to come before the dump")
   error.check_field(name, Label.of(text), "must have 1 to 1,000 bytes")
+}
+
+// Returns the stripped dump's next bytes, unless the rules have changed.
+fn next_for_store(
+  app: Str,
+  stripped_by: App,
+  edit intake: Intake,
+  edit form: multipart.Reader,
+  edit out: http.Stream,
+  request: Request,
+) -> List<u8>? {
+  // Much may arrive that gives the store nothing, such as the rest of the form, and a file that was
+  // stripped by old rules mustn't stay on the disk meanwhile.
+  chunk = intake.next(() => form.next_chunk(() => {
+    arrived = out.next_chunk(request)
+    check_rules(database.state(), app, stripped_by)
+    arrived
+  }))
+
+  // This chunk may have arrived earlier, with the head.
+  check_rules(database.state(), app, stripped_by)
+  chunk
 }
 
 fn check_rules(state: State, app: Str, stripped_by: App) {
