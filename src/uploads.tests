@@ -3,6 +3,7 @@ import multipart
 import sha256
 import tasks
 import server/scenarios { count_files_containing, count_writes_containing, stored_rows, wait }
+import ./samples { dump, note }
 import ./scenes {
   crash, download, issue_key, secret, send_dump, send_form, set_up, stripped_crash, with_key,
   with_server,
@@ -20,6 +21,15 @@ test "a dump is stored stripped, and the secret never reaches the disk" {
     expect reply.text_at("sha256") == codec.hex(sha256.sha256(stripped_crash()))
     expect download(admin, reply).bytes() == stripped_crash()
     expect count_writes_containing("registers") > 0 and count_writes_containing(secret) == 0
+  })
+}
+
+test "a dump is stored however large its stripped note is" {
+  with_server(() => {
+    (admin, rig) = set_up()
+    notes = [note("ENV", 1, "e".repeat(16 << 20)), note("CORE", 1, "registers")]
+    reply = send_dump(rig, dump(notes, [copy "the stack".bytes]))
+    expect reply.status() == 201 and download(admin, reply).bytes() == stripped_crash()
   })
 }
 
