@@ -87,6 +87,9 @@ fn upload(caller: SignedIn<Text>, edit out: http.Stream, request: Request, app: 
       claim Intake.next.calls.size <= 1
       claim if succeeds { last Intake.next returned next and next == result }
 
+      // It gives up on a source that keeps giving it nothing, however sound the dump is.
+      claim if succeeds and result is some(chunk) { not chunk.is_empty() }
+
       // The rules are looked up after the wait for the chunk, since one may be set during it.
       claim if succeeds {
         after Intake.next returned _ {
