@@ -64,13 +64,14 @@ pub fn Intake.start(rules: [Rule], max_size: Size, source: Source) -> Intake {
   fail entry_error(bad, head, upload)
 }
 
-// Returns the stripped dump's next bytes, or none at its end.
+// Returns the stripped dump's next bytes, or none at its end. It reads on past what isn't kept.
 pub fn Intake.next(edit self, source: Source) -> List<u8>? {
   claim @stripper.rules == old @stripper.rules
   claim if succeeds {
     @given == if result is some(bytes) { old @given + bytes } else { old @given }
   }
 
+  claim if succeeds and result is some(bytes) { not bytes.is_empty() }
   claim if fails { Incoming.next failed _ or entry_error called }
 
   // Whatever becomes of the upload, what's given is the start of a file that holds no secret.
@@ -80,7 +81,7 @@ pub fn Intake.next(edit self, source: Source) -> List<u8>? {
   claim if succeeds and result is none { @has_stripped_by(@stripper.rules) }
 
   var bytes = replace(edit @waiting, [])
-  if bytes.is_empty() {
+  while bytes.is_empty() {
     spec earlier = @upload.received
     chunk = @upload.next(source) else {
       if @stripper.refusal() is some(bad) { fail entry_error(bad, @stripper.original, @upload) }
