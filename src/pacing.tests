@@ -1,6 +1,6 @@
 // A sound dump is stored whatever its parts' sizes are, and however its bytes are spread over time.
 import server/scenarios { write_bytes }
-import ./samples { SampleNote, dump, note }
+import ./samples { dump, note }
 import ./scenes { raw_upload, set_up, with_server }
 
 with scenarios

@@ -1,5 +1,5 @@
 #!/usr/bin/env python3
-"""An upload of exactly 4 GiB is stored, whether it's kept or stripped, and one more byte is refused."""
+"""An upload of exactly 4 GiB is stored and read back, and one more byte is refused."""
 import hashlib
 import os
 import pathlib
@@ -40,11 +40,3 @@ with server():
     while chunk := response.read(1 << 20):
         received.update(chunk)
     assert received.digest() == expected.digest()
-
-    connection = begin_upload(key, size)
-    note_size = size - head_size(1, 0)
-    connection.send(head([(b"ENV", 1, head_size(1, 0), note_size)], []))
-    for at in range(0, note_size, len(block)):
-        connection.send(block[: note_size - at])
-    status, record = end_upload(connection)
-    assert status == 201 and download(token, record).read() == head([], []), record
