@@ -12,6 +12,12 @@
 - **Can the same secret be in a memory segment?** A process's environment is on its stack too. Rules
   only name notes, so segments are stored as they came.
 - **May every engineer see every application?** Today they may, and may change its rules.
+- **Should a removed engineer's keys end too?** Today a machine's key outlasts its maker, so that no
+  machine stops reporting. But one who kept a copy can upload until that key is revoked.
+- **Should a machine have a quota?** Records are kept in memory, up to about 7 KB each. One machine
+  can fill it, and then every application's uploads get 507 until some dumps are deleted.
+- **Should a repeat replace a stored file that the disk has damaged?** Today it gets 200 and is
+  dropped, and the download keeps failing with 503. The dump has to be deleted before it's resent.
 
 ## Rules that must always hold
 1. A dump is stored only if every range lies inside the file, no two ranges overlap, and each
@@ -25,19 +31,23 @@
 ## Other rules
 - An upload for an application that has no rules yet gets 404, so that a misspelled name can't store
   a dump unstripped. An empty list of rules counts, and strips nothing.
-- If the rules change during an upload, no more of it is written, and what was is deleted at its
-  next chunk or its timeout. It gets 409 `rules_changed`, and has to be sent again.
+- If the rules change during an upload, no more of it is written, and what was is deleted when
+  more of its body arrives, or after 60 s of silence. It gets 409 `rules_changed` (or 408 if
+  it was silent), and has to be sent again.
 - An owner's name ends at its first NUL, and a rule has to match it exactly, case included.
 - Segments' ranges are checked like the notes', and come after them when the first bad entry is
   chosen. Of two entries that overlap, the later one is bad.
 - An empty range overlaps nothing, but its offset can't be past the end of the file.
 - If a count is wrong, the bad entry is the first one that's missing or spare.
+- A header that gives a table more than the largest size gets 413, whatever its count is, and no
+  entry is named.
 - Bytes that are in no note and no segment aren't stored.
 - An upload with the same application, machine, build, signature and stripped bytes as a stored dump
   is a repeat. It gets 200 and that dump's record, where a new one gets 201.
 - What a crash leaves of an upload is never listed, and is deleted at the next start. A power cut
   before its first byte is written may leave an empty file for good.
 - A machine's key can upload for any application, and outlasts the engineer who made it.
+- A download may go on for up to 30 s after its engineer is removed.
 - Dumps are kept until an engineer deletes them. An application can't be deleted.
 - An upload can have 4 GiB, and each table 65,536 entries. An application can have 200 rules, and
   store 1 TiB in a million dumps. A machine can have 100 keys.

@@ -70,10 +70,11 @@ NOTES.md has the rules that they're about.
 **The check** is proved:
 - The header and the tables are read by the layout above. The check passes exactly if every range is
   inside the file, no two overlap, none overlaps the header or the tables, and each count matches.
-- The check and the stripper refuse no dump that passes and has a usable header.
-- A refusal names the first bad entry of the whole upload, for a reason that's true of it. For a
-  wrong count, that's the first entry that's missing or spare. For an overlap, the other entry is
-  the first one that it overlaps.
+- The check and the stripper refuse no dump that passes and has a usable header. That's one of
+  version 1, which gives neither table a size of more than 65,536 entries.
+- If the header is usable, a refusal names the first bad entry of the whole upload, for a reason
+  that's true of it. For a wrong count, that's the first entry that's missing or spare. For an
+  overlap, the other entry is the first one that it overlaps.
 
 **Stripping** is proved, however the upload is split into chunks:
 - A stream that ends cleanly has given a dump in the layout above, which would pass the check. It
@@ -83,7 +84,8 @@ NOTES.md has the rules that they're about.
   kept note or a segment, and none from a note that matches a rule.
 
 **The upload route** is proved to use that code:
-- It hands the store each chunk of that stream unchanged, and writes no other file.
+- It hands the store each chunk of that stream unchanged, and never an empty one. It writes no
+  other file.
 - It hands a chunk over only if, after the chunk arrived, the application still had the rules that
   stripped it. So a note that arrives after its rule is set doesn't reach the disk. One that arrived
   earlier may have, which NOTES.md has as an open question.
@@ -98,15 +100,18 @@ too. It's also proved that every route but `/login` and `/healthz` asks for a to
 The proofs stop there, and these are only tested:
 - That the bytes which the proofs call the upload are the form's whole file, and that the store
   saves what it's handed as that record's file.
-- That a sound dump gets past the form and the store, and that the rules which an engineer sends are
-  the ones saved.
+- That a sound dump gets past the form and the store, however large its parts are and however slowly
+  they arrive.
+- That the rules which an engineer sends are the ones saved.
 - How a refusal is put into words. A slow model checks that on every small case.
 - That an upload, a repeat or a deletion leaves the whole dump and its record, or neither.
   Simulations try a kill, a power cut and a failing disk at each write and sync of a small dump, and
   at some of a larger one's. Others try SIGTERM, and a script sends the built server real signals.
-- That an upload whose rules change gets 409, and that what was written of it is deleted.
+- That an upload whose rules change gets 409, and that what was written of it is deleted as soon as
+  more of it arrives.
 - Which kind of caller may use each route, and that a revoked key stores nothing.
 - That no reply or log gives away a stripped note's bytes, and that a stranger or another machine
   can't tell what a dump holds. A dump's id may show how many came before it.
-- Listing, downloading, and a record's counts of notes.
-- The largest dump and the fullest tables, through the built server.
+- Which uploads count as repeats.
+- Listing, downloading, and a record's build, signature and counts of notes.
+- The largest dump, the largest stripped note and the fullest tables, through the built server.
