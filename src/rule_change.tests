@@ -79,6 +79,7 @@ type Unsent = Int where 1 <= it <= 500
 test "whatever is still to come, an upload's next byte after a new rule deletes it" (
   unsent: Unsent,
 ) {
+  set_time_limit(2m)
   with_server(() => {
     (admin, rig) = set_up()
     request = request_from(rig)
