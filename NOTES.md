@@ -1,21 +1,8 @@
 # Notes
 
 ## Open questions
-- **What is the container's exact layout?** SPEC.md names its parts but not its bytes, so README.md
-  defines one. If the reporters already write another, src/container.stet has to change to match.
 - **Should a new rule reach the dumps that are already stored?** SPEC.md strips "before storage", so
   today it doesn't. A dump that was stored under older rules keeps its notes until it's deleted.
-- **What about a note that had already arrived when its rule was set?** No rule matched it then, so
-  it may be in the upload's unfinished file, and rule 2's "never" can't reach back to it. It's never
-  stored, and goes with that file. To close this, the file would have to be encrypted until its end.
-- **Who works out a crash signature?** Today the reporter sends it, and the service only files by it.
-- **Can the same secret be in a memory segment?** A process's environment is on its stack too. Rules
-  only name notes, so segments are stored as they came.
-- **May every engineer see every application?** Today they may, and may change its rules.
-- **Should a removed engineer's keys end too?** Today a machine's key outlasts its maker, so that no
-  machine stops reporting. But one who kept a copy can upload until that key is revoked.
-- **Should a machine have a quota?** Records are kept in memory, up to about 7 KB each. One machine
-  can fill it, and then every application's uploads get 507 until some dumps are deleted.
 - **Should a repeat replace a stored file that the disk has damaged?** Today it gets 200 and is
   dropped, and the download keeps failing with 503. The dump has to be deleted before it's resent.
 
@@ -23,12 +10,17 @@
 1. A dump is stored only if every range lies inside the file, no two ranges overlap, and each
    table's count matches its entries. Otherwise it's refused, and the first bad entry is named.
 2. No note that matches one of the application's rules is stored, even if the rules change while
-   the dump is on its way. Its bytes never reach the disk.
+   the dump is on its way. Its bytes don't reach the disk if they arrive after the rule is set.
+   Those that arrived before may stay, unencrypted, in the unfinished file until more arrives, the
+   upload times out, or the next start.
 3. Every other note, and every memory segment, is stored with its original bytes.
 4. A shutdown or a crash during an upload leaves the whole stripped dump and its record, or neither.
 5. Only a machine with a live key can upload, and only an engineer can read a dump or set rules.
 
 ## Other rules
+- The layout in README.md is the format. The reporter supplies the crash signature, and the service
+  only files by it.
+- Every engineer may see every application, and change its rules.
 - An upload for an application that has no rules yet gets 404, so that a misspelled name can't store
   a dump unstripped. An empty list of rules counts, and strips nothing.
 - If the rules change during an upload, no more of it is written, and what was is deleted when
@@ -47,6 +39,8 @@
 - What a crash leaves of an upload is never listed, and is deleted at the next start. A power cut
   before its first byte is written may leave an empty file for good.
 - A machine's key can upload for any application, and outlasts the engineer who made it.
+- A machine has no quota. Records are kept in memory, up to about 7 KB each, and if one machine
+  fills it, every application's uploads get 507 until some dumps are deleted.
 - A download may go on for up to 30 s after its engineer is removed.
 - Dumps are kept until an engineer deletes them. An application can't be deleted.
 - An upload can have 4 GiB, and each table 65,536 entries. An application can have 200 rules, and

@@ -5,6 +5,9 @@ notes that its application's rules name, rewrites the offsets and stores the res
 and download dumps by application, build and crash signature. A dump is stripped as it streams in,
 so it needn't fit in memory, and a note that the rules strip never reaches the disk.
 
+**Rules name only notes. A secret that's also in a memory segment is stored, and can be
+downloaded.** A process's environment, for one, is on its stack too.
+
 ## Running it
 
     stet build
@@ -88,7 +91,7 @@ NOTES.md has the rules that they're about.
   other file.
 - It hands a chunk over only if, after the chunk arrived, the application still had the rules that
   stripped it. So a note that arrives after its rule is set doesn't reach the disk. One that arrived
-  earlier may have, which NOTES.md has as an open question.
+  earlier may have, as NOTES.md's rule 2 allows.
 - It records a dump only once the stream has ended cleanly, and only if the application has those
   very rules in the change that saves it. The record has their version, and the machine that the
   caller's key belongs to. No other code can add a dump.
