@@ -52,3 +52,15 @@ test "deleting a dump deletes its file, and no other" {
     expect download(admin, spared).bytes() == stripped_crash("spared")
   })
 }
+
+test "a stored note can't be downloaded once a rule names it" {
+  with_server(() => {
+    (admin, rig) = set_up()
+    stored = send_dump(rig, crash())
+    expect admin.put("/apps/editor", `{"rules":[{"owner":"CORE","type":1}]}`).status() == 200
+
+    reply = download(admin, stored)
+    expect not reply.contains("registers")
+    expect reply.status() == 409 and reply.text_at("error") == "needs_stripping"
+  })
+}
