@@ -1,8 +1,6 @@
 # Notes
 
 ## Open questions
-- **Should a new rule reach the dumps that are already stored?** SPEC.md strips "before storage", so
-  today it doesn't. A dump that was stored under older rules keeps its notes until it's deleted.
 - **Should a repeat replace a stored file that the disk has damaged?** Today it gets 200 and is
   dropped, and the download keeps failing with 503. The dump has to be deleted before it's resent.
 
@@ -16,6 +14,8 @@
 3. Every other note, and every memory segment, is stored with its original bytes.
 4. A shutdown or a crash during an upload leaves the whole stripped dump and its record, or neither.
 5. Only a machine with a live key can upload, and only an engineer can read a dump or set rules.
+6. No download that begins after a rule is set gives a note that matches it, for as long as the rule
+   stands.
 
 ## Other rules
 - The layout in README.md is the format. The reporter supplies the crash signature, and the service
@@ -41,6 +41,9 @@
 - A machine's key can upload for any application, and outlasts the engineer who made it.
 - A machine has no quota. Records are kept in memory, up to about 7 KB each, and if one machine
   fills it, every application's uploads get 507 until some dumps are deleted.
+- While a stored dump has a note that matches a current rule, its download, whole or resumed, gets
+  409 `needs_stripping`. It's still listed, shown and deletable. Setting rules changes no stored
+  dump, so removing the rule frees it. A download that began before the rule was set may finish.
 - A download may go on for up to 30 s after its engineer is removed.
 - Dumps are kept until an engineer deletes them. An application can't be deleted.
 - An upload can have 4 GiB, and each table 65,536 entries. An application can have 200 rules, and

@@ -4,14 +4,20 @@ import json { Json }
 import server/attachments
 import server/http { Request, Response, SignedIn }
 import server/verbs { Verbs }
+import ./note_rules { must_strip }
 import ./paging { PageSize }
-import ./state { database, Dump, Label, Name }
+import ./state { database, App, Dump, Label, Name, State }
+import ./stored_file
 
 pub fn add_routes(edit router: http.Router<Text>) {
   router.read("GET /apps/:app/dumps", list)
   router.read("GET /apps/:app/dumps/:id", show)
-  router.stream("GET /apps/:app/dumps/:id/file", send_file)
   router.write("DELETE /apps/:app/dumps/:id", delete)
+
+  // A download may have to compare a full table of notes with the most rules, as an upload does.
+  router.with(http.Options { cpu: 5s }, group => {
+    group.stream("GET /apps/:app/dumps/:id/file", send_file)
+  })
 }
 
 pub data DumpView {
@@ -75,20 +81,30 @@ fn list(_: SignedIn<Text>, request: Request, app: Name, search: Search) -> DumpP
 }
 
 fn show(_: SignedIn<Text>, request: Request, app: Name, id: Str) -> DumpView {
-  view(app, id, find(request, app, id))
+  view(app, id, error.found(database.read(request, state => state.dumps.get((app, id)))))
 }
 
-fn find(request: Request, app: Str, id: Str) -> Dump {
-  error.found(database.read(request, state => state.dumps.get((app, id))))
+// Returns a dump, and the rules that its application has at the same moment.
+fn find_with_rules(state: State, app: Str, id: Str) -> (Dump, App) {
+  (error.found(state.dumps.get((app, id))), error.found(state.apps.get(app)))
+}
+
+fn needs_stripping(dump: Dump, current: App) -> Bool {
+  if dump.rules_version == current.rules_version { return false }
+  stored_file.read_head(dump.file).notes.any(note => must_strip(current.rules, note))
 }
 
 fn send_file(_: SignedIn<Text>, edit out: http.Stream, request: Request, app: Name, id: Str) {
-  file = find(request, app, id).file
+  (dump, current) = find_with_rules(database.state(), app, id)
+  if needs_stripping(dump, current) {
+    fail error.conflict("this dump has a note that a rule names", code: "needs_stripping")
+  }
+
   name = "{app}-{id}.cdmp"
   attachments.send(
     request,
     database.upload_folder(),
-    file,
+    dump.file,
     "application/octet-stream",
     name,
     edit out,

@@ -64,3 +64,18 @@ test "a stored note can't be downloaded once a rule names it" {
     expect reply.status() == 409 and reply.text_at("error") == "needs_stripping"
   })
 }
+
+test "a dump that's held back is still listed, shown and deletable, and holds back no other" {
+  with_server(() => {
+    (admin, rig) = set_up()
+    _ = admin.put("/apps/shell", `{"rules":[{"owner":"ENV"}]}`)
+    (held, other) = (send_dump(rig, crash()), send_dump(rig, crash(), app: "shell"))
+    _ = admin.put("/apps/editor", `{"rules":[{"owner":"CORE"}]}`)
+    expect download(admin, held).status() == 409
+    expect download(admin, other).bytes() == stripped_crash()
+
+    path = "/apps/editor/dumps/{held.text_at("id")}"
+    expect ids_in(admin.get("/apps/editor/dumps")) == [held.text_at("id")]
+    expect admin.get(path).body == held.body and admin.delete(path).status() == 204
+  })
+}

@@ -126,6 +126,9 @@ test "an upload that ends as a rule is set is stripped by the version that it na
       expect stored_rows("dumps").is_empty() and count_files_containing("registers") == 0
     } else {
       expected = if reply.int_at("rules_version") == 1 {
+        // It was stored just before the rule, so it's held back for as long as that stands.
+        expect download(admin, reply).status() == 409
+        expect admin.put("/apps/editor", `{"rules":[]}`).status() == 200
         stripped_crash()
       } else {
         dump([], [copy "the stack".bytes])
