@@ -1,7 +1,7 @@
 // Helpers for the tests that run the real server on a simulated network, disk and clock.
 import json
 import multipart
-import server/scenarios { Reply, TestClient, anonymous, as_user }
+import server/scenarios { Reply, TestClient, anonymous, as_user, read_file_bytes, remove_file, stored_rows, write_file }
 import ./main
 import ./samples { dump, note }
 
@@ -87,4 +87,25 @@ pub fn raw_upload(machine: TestClient, file: [u8], last_field: Str = "") -> List
 
 pub fn download(engineer: TestClient, uploaded: Reply) -> Reply {
   engineer.get("/apps/{uploaded.text_at("app")}/dumps/{uploaded.text_at("id")}/file")
+}
+
+fn file_of(id: Str) -> Text {
+  row = stored_rows("dumps").first_where(it => it.key.contains(id)) else panic("no such dump")
+  name = json.parse(row.value).at("file").at("blob").at("blob$").text() catch e { panic("{e}") }
+  "data/blobs/{name}"
+}
+
+// A place is counted round the file, so any number will do.
+pub type Damage = change_byte(u16) | cut_short(u16) | remove
+
+pub fn damage_dump(id: Str, how: Damage) {
+  path = file_of(id)
+  var bytes = read_file_bytes(path) else panic("there's no such file")
+  match how {
+    :change_byte(at) => bytes[Int(at) % bytes.size] ^= 1
+    :cut_short(at) => bytes.truncate(Int(at) % bytes.size)
+    :remove => return remove_file(path)
+  }
+
+  write_file(path, bytes)
 }
