@@ -2,14 +2,15 @@
 // step, every stored dump has to download just as the model says.
 import server/scenarios { TestClient, start }
 import ./samples { SampleNote, dump, note }
-import ./scenes { send_dump, set_up, with_server }
+import ./scenes { Damage, damage_dump, send_dump, set_up, with_server }
 
 with scenarios
 
 // Which of four notes a dump has, or which of four rules an application has.
 type Choice = [Bool; 4]
 
-type Step = set_rules(Choice) | upload(Choice) | restart
+// A u8 picks one of the stored dumps.
+type Step = set_rules(Choice) | upload(Choice) | resend(u8) | damage(u8, Damage) | restart
 
 fn chosen<T: Copy>(choice: Choice, from: [T]) -> List<T> {
   [0, 1, 2, 3].filter(i => choice[i]).map(i => from[i])
@@ -37,7 +38,7 @@ fn file_with(notes: [SampleNote], gap: Str = "") -> List<u8> {
   dump(notes, [copy "the stack".bytes], gap, is_reversed: true)
 }
 
-data Stored { id: Text, notes: List<SampleNote> }
+data Stored { id: Text, sent: List<SampleNote>, notes: List<SampleNote>, is_damaged: Bool = false }
 
 fn Stored.path(self) -> Text { "/apps/editor/dumps/{@id}" }
 
@@ -53,6 +54,10 @@ fn Model.kept(self, notes: [SampleNote]) -> List<SampleNote> {
   notes.filter(it => not is_named_by(@rules, it))
 }
 
+fn Model.pick(self, number: u8) -> Size? {
+  if @dumps.is_empty() { none } else { Int(number) % @dumps.size }
+}
+
 fn Model.take_step(edit self, step: Step) {
   match step {
     :set_rules(choice) => {
@@ -61,6 +66,12 @@ fn Model.take_step(edit self, step: Step) {
       @rules = choice
     }
     :upload(choice) => @upload(chosen(choice, all_notes()))
+    :resend(number) => @upload(@dumps[@pick(number) else return].sent)
+    :damage(number, how) => {
+      edit stored = @dumps[@pick(number) else return]
+      if not stored.is_damaged { damage_dump(stored.id, how) }
+      stored.is_damaged = true
+    }
     :restart => start([])
   }
 }
@@ -70,9 +81,10 @@ fn Model.upload(edit self, sent: [SampleNote]) {
   notes = @kept(sent)
   if @dumps.find_where(stored => stored.notes == notes) is some(first) {
     expect reply.status() == 200 and reply.text_at("id") == @dumps[first].id
+    @dumps[first].is_damaged = false
   } else {
     expect reply.status() == 201
-    @dumps.push(Stored { id: reply.text_at("id"), notes })
+    @dumps.push(Stored { id: reply.text_at("id"), sent, notes })
   }
 }
 
@@ -84,7 +96,9 @@ fn Model.check(self, stored: Stored, edit tags: Map<Text, Text>) {
     .with_header("if-range", tags.get(stored.id) else panic("a new dump can be downloaded"))
     .get("{stored.path()}/file")
 
-  if @kept(stored.notes) != stored.notes {
+  if stored.is_damaged {
+    expect whole.status() == 503 and resumed.status() == 503
+  } else if @kept(stored.notes) != stored.notes {
     for reply in [whole, resumed] {
       expect reply.status() == 409 and reply.text_at("error") == "needs_stripping"
     }
