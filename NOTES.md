@@ -1,8 +1,7 @@
 # Notes
 
 ## Open questions
-- **Should a repeat replace a stored file that the disk has damaged?** Today it gets 200 and is
-  dropped, and the download keeps failing with 503. The dump has to be deleted before it's resent.
+None.
 
 ## Rules that must always hold
 1. A dump is stored only if every range lies inside the file, no two ranges overlap, and each
@@ -16,6 +15,8 @@
 5. Only a machine with a live key can upload, and only an engineer can read a dump or set rules.
 6. No download that begins after a rule is set gives a note that matches it, for as long as the rule
    stands.
+7. A shutdown or a crash while a file is replaced leaves the old file and record, or the new ones,
+   and no spare file after the next start.
 
 ## Other rules
 - The layout in README.md is the format. The reporter supplies the crash signature, and the service
@@ -36,6 +37,9 @@
 - Bytes that are in no note and no segment aren't stored.
 - An upload with the same application, machine, build, signature and stripped bytes as a stored dump
   is a repeat. It gets 200 and that dump's record, where a new one gets 201.
+- A dump whose file is damaged or gone gets 503. A repeat mends it, since its file always takes the
+  stored one's place. The record stays as it was, but for `rules_version`, which becomes the current
+  one. A download that's under way goes on, and one that's resumed afterwards gets the whole file.
 - What a crash leaves of an upload is never listed, and is deleted at the next start. A power cut
   before its first byte is written may leave an empty file for good.
 - A machine's key can upload for any application, and outlasts the engineer who made it.

@@ -95,12 +95,30 @@ fn needs_stripping(dump: Dump, current: App) -> Bool {
 }
 
 fn send_file(_: SignedIn<Text>, edit out: http.Stream, request: Request, app: Name, id: Str) {
-  (dump, current) = find_with_rules(database.state(), app, id)
+  loop {
+    (dump, current) = find_with_rules(database.state(), app, id)
+    send_unless_held_back(edit out, request, "{app}-{id}.cdmp", dump, current) catch e {
+      // A file that's replaced before it's opened is gone, though the dump isn't.
+      is_replaced = database.state().dumps.get((app, id))?.file != dump.file
+      if is_replaced and out.status() == 0 { continue }
+      fail e
+    }
+
+    return
+  }
+}
+
+fn send_unless_held_back(
+  edit out: http.Stream,
+  request: Request,
+  name: Str,
+  dump: Dump,
+  current: App,
+) {
   if needs_stripping(dump, current) {
     fail error.conflict("this dump has a note that a rule names", code: "needs_stripping")
   }
 
-  name = "{app}-{id}.cdmp"
   attachments.send(
     request,
     database.upload_folder(),

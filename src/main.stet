@@ -19,6 +19,7 @@ import ./uploads
 
 // So the claims of these two functions cover every dump.
 claim never uses State.insert_dump except [uploads.add_dump]
+claim never uses State.replace_dump except [uploads.add_dump]
 claim never uses uploads.add_dump except [uploads.upload]
 
 // Each application's quota. The library's default would be less than one large dump.

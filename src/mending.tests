@@ -1,5 +1,6 @@
 // A repeat is a good copy of a stored dump, so it mends a file that the disk has damaged.
-import server/scenarios
+import tasks
+import server/scenarios { count_files_containing, start, wait }
 import ./scenes {
   Damage, crash, damage_dump, download, send_dump, set_up, stripped_crash, with_server,
 }
@@ -18,5 +19,53 @@ test "a repeat mends a stored file that's changed, cut short or removed" {
     expect repeat.status() == 200 and repeat.body == first.body
     expect download(admin, first).status() == 200
     expect download(admin, first).bytes() == stripped_crash()
+  })
+}
+
+test "whatever fails, a mending repeat leaves the damaged file or the good one, and no other" {
+  set_time_limit(5m)
+  with_server(() => {
+    (admin, rig) = set_up()
+    first = send_dump(rig, crash("mended"))
+    is_removed = each(true, false)
+    damage_dump(first.text_at("id"), if is_removed { :remove } else { :change_byte(0) })
+    reply = simulate(() => send_dump(rig, crash("mended")))
+
+    start([])
+    expect admin.get("/apps/editor/dumps/{first.text_at("id")}").body == first.body
+    stored = download(admin, first)
+    if stored.status() == 503 {
+      expect reply.end is not :status(200)
+      expect count_files_containing("mended") == if is_removed { 0 } else { 1 }
+    } else {
+      expect stored.bytes() == stripped_crash("mended") and count_files_containing("mended") == 1
+    }
+  })
+}
+
+test "a download that meets a repeat gives the whole dump" {
+  set_time_limit(2m)
+  with_server(() => {
+    (admin, rig) = set_up()
+    memory = "stack ".repeat(40_000)
+    first = send_dump(rig, crash(memory))
+
+    // Under a newer version, the download reads the file's head before it sends the file.
+    if each(true, false) {
+      _ = admin.put("/apps/editor", `{"rules":[{"owner":"ENV","type":1}]}`)
+    }
+
+    (repeat, _) = simulate(
+      only: [],
+      () => tasks.all(
+        () => send_dump(rig, crash(memory)),
+        () => tasks.each_index(12, i => {
+          wait(1ms * i)
+          expect download(admin, first).bytes() == stripped_crash(memory)
+        }),
+      ),
+    )
+
+    expect repeat.status() == 200
   })
 }

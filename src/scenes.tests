@@ -1,7 +1,9 @@
 // Helpers for the tests that run the real server on a simulated network, disk and clock.
 import json
 import multipart
-import server/scenarios { Reply, TestClient, anonymous, as_user, read_file_bytes, remove_file, stored_rows, write_file }
+import server/scenarios {
+  Reply, TestClient, anonymous, as_user, read_file_bytes, remove_file, stored_rows, write_file,
+}
 import ./main
 import ./samples { dump, note }
 

@@ -80,6 +80,9 @@ pub fn State.insert_dump(edit self, app: Str, id: Str, dump: Dump) {
   @dumps.insert((app, id), dump)
 }
 
+// The store deletes the old file once the change is saved. main.stet says who may use this.
+pub fn State.replace_dump(edit self, app: Str, id: Str, dump: Dump) { @dumps.put((app, id), dump) }
+
 pub fn State.remove_dump(edit self, app: Str, id: Str) { @dumps.remove((app, id)) }
 
 pub const database = saved_state.Database<State>.new()
@@ -132,10 +135,9 @@ pub State is saved_state.Stored {
       tx.keeps_rule("a dump is saved only under the rules that stripped it", is_current)
     proved require kept_is_current
 
-    // Otherwise a dump could be given a newer version without being stripped again.
-    is_unedited = dumps.all_changes(before.dumps, (_, was, now) => was is none or now is none)
-    kept_is_unedited = tx.keeps_rule("a stored dump is never edited", is_unedited)
-    proved require kept_is_unedited
+    keeps_record = dumps.all_changes(before.dumps, (_, was, now) => is_valid_dump_edit(was, now))
+    kept_keeps_record = tx.keeps_rule("a stored dump keeps its record and its bytes", keeps_record)
+    proved require kept_keeps_record
   }
 }
 
@@ -143,4 +145,11 @@ pub State is saved_state.Stored {
 fn is_valid_edit(was: App?, now: App?) -> Bool {
   earlier = was else return true
   now is some(later) and (later == earlier or later.rules_version > earlier.rules_version)
+}
+
+fn is_valid_dump_edit(was: Dump?, now: Dump?) -> Bool {
+  earlier = was else return true
+  later = now else return true
+  later == Dump { ..earlier, rules_version: later.rules_version, file: later.file }
+    and later.file.sha256 == earlier.file.sha256
 }

@@ -41,10 +41,24 @@ test "a dump is saved only under the rules that stripped it" {
   expect not is_allowed(state => state.dumps.insert(("shell", "a"), dump_under(2)))
 }
 
-test "a stored dump can be deleted, but not edited" {
-  var before = State {}
+// Returns whether the rules let a dump that was stored under older ones be edited like this.
+fn allows_dump_edit(make_edit: fn(edit Dump)) -> Bool {
+  var before = State {}, dump = dump_under(2)
   before.apps.put("editor", App { rules: [], rules_version: 2 })
   before.insert_dump("editor", "a", dump_under(1))
   expect is_allowed_from(before, state => state.remove_dump("editor", "a"))
-  expect not is_allowed_from(before, state => state.dumps.put(("editor", "a"), dump_under(2)))
+
+  make_edit(edit dump)
+  is_allowed_from(before, state => state.replace_dump("editor", "a", dump))
+}
+
+test "a stored dump keeps its record and its bytes" {
+  expect allows_dump_edit(_ => {})
+  expect not allows_dump_edit(dump => dump.file = attachments.fake_file("other bytes"))
+  expect not allows_dump_edit(dump => dump.build = "2.0")
+  expect not allows_dump_edit(dump => dump.signature = "SIGBUS")
+  expect not allows_dump_edit(dump => dump.machine = "rig-2")
+  expect not allows_dump_edit(dump => dump.received_at += 1s)
+  expect not allows_dump_edit(dump => dump.notes_kept += 1)
+  expect not allows_dump_edit(dump => dump.notes_stripped += 1)
 }

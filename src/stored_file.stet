@@ -6,13 +6,10 @@ import ./container { Head }
 import ./state { database }
 
 pub fn read_head(file: File) -> Head {
-  size = container.head_size(read(file, 0, container.header_size)) catch problem {
-    panic("a dump was stored with a bad header: {problem}")
-  }
-
-  container.read_head(read(file, 0, size)) catch problem {
-    panic("a dump's header changed between two reads: {problem}")
-  }
+  header = read(file, 0, container.header_size)
+  size = container.head_size(header) catch _ { panic("a dump was stored with a bad header") }
+  head = read(file, 0, size)
+  container.read_head(head) catch _ { panic("a dump was stored with a bad header") }
 }
 
 fn read(file: File, from: Size, upto: Size) -> List<u8> {

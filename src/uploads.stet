@@ -165,10 +165,12 @@ fn add_dump(edit state: State, edit tx: Tx, app: Str, stripped_by: App, dump: Du
 
   check_rules(state, app, stripped_by)
 
-  // A reporter that got no reply sends the dump again. No row takes the second file, so it's
-  // deleted.
+  // A reporter that got no reply sends the dump again. The stored file may have been damaged since,
+  // and only reading all of it could tell, so the new one always takes its place.
   if state.dumps.find(it => it.report, dump.report_key(app)) is some(((_, first_id), first)) {
-    return http.json_of(200, dumps.view(app, first_id, first))
+    renewed = Dump { ..first, rules_version: dump.rules_version, file: dump.file }
+    state.replace_dump(app, first_id, renewed)
+    return http.json_of(200, dumps.view(app, first_id, renewed))
   }
 
   id = tx.new_id()
