@@ -17,6 +17,8 @@ None.
    stands.
 7. A shutdown or a crash while a file is replaced leaves the old file and record, or the new ones,
    and no spare file after the next start.
+8. A stored dump changes only by losing notes that match the current rules. Every other note and
+   every segment keeps its original bytes.
 
 ## Other rules
 - The layout in README.md is the format. The reporter supplies the crash signature, and the service
@@ -48,6 +50,14 @@ None.
 - While a stored dump has a note that matches a current rule, its download, whole or resumed, gets
   409 `needs_stripping`. It's still listed, shown and deletable. Setting rules changes no stored
   dump, so removing the rule frees it. A download that began before the rule was set may finish.
+- Stripping a dump again keeps its id, build, signature, machine, `received_at` and place in lists.
+  `rules_version` becomes the current one, `size`, `sha256` and `notes_kept` describe the new file,
+  and `notes_stripped` counts all that went since the upload. The old file is deleted. If no note
+  matches, the dump keeps its file, and only `rules_version` can change.
+- Stripping again gets 404 if the dump is unknown or is deleted meanwhile, or else 409
+  `rules_changed` if the rules change meanwhile, or else 503 if any of the file is damaged. None of
+  those changes a dump. It's given up after 24 hours.
+- Two dumps that become alike both stay. A repeat gets the older one's record, and mends that one.
 - A download may go on for up to 30 s after its engineer is removed.
 - Dumps are kept until an engineer deletes them. An application can't be deleted.
 - An upload can have 4 GiB, and each table 65,536 entries. An application can have 200 rules, and

@@ -43,6 +43,7 @@ Once it's deployed, set `HOSTS` to the names that it's called by. In another she
 | `GET /apps/:app/dumps` | an engineer | Lists dumps, newest first. `?build=` and `?signature=` narrow the list |
 | `GET`, `DELETE /apps/:app/dumps/:id` | an engineer | Shows a dump's record, or deletes it and its file |
 | `GET /apps/:app/dumps/:id/file` | an engineer | Downloads the stripped dump, or gets 409 `needs_stripping` if a current rule names one of its notes |
+| `POST /apps/:app/dumps/:id/strip` | an engineer | Strips a stored dump by the current rules, for good, and shows its record. It takes no body |
 | `PUT /apps/:app` | an engineer | Adds an application, or replaces its `rules`. Each has an `owner`, a `type` or both |
 | `GET /apps`, `GET /apps/:app` | an engineer | Shows applications and their rules |
 | `POST /machines/:machine/keys` | an engineer | Makes a key, given their `password`. It's shown only once |

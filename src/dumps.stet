@@ -85,7 +85,7 @@ fn show(_: SignedIn<Text>, request: Request, app: Name, id: Str) -> DumpView {
 }
 
 // Returns a dump, and the rules that its application has at the same moment.
-fn find_with_rules(state: State, app: Str, id: Str) -> (Dump, App) {
+pub fn find_with_rules(state: State, app: Str, id: Str) -> (Dump, App) {
   (error.found(state.dumps.get((app, id))), error.found(state.apps.get(app)))
 }
 

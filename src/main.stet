@@ -14,12 +14,13 @@ import ./apps
 import ./dumps
 import ./engineers
 import ./machines
+import ./restripping
 import ./state { database, DataFolder, State }
 import ./uploads
 
 // So the claims of these two functions cover every dump.
 claim never uses State.insert_dump except [uploads.add_dump]
-claim never uses State.replace_dump except [uploads.add_dump]
+claim never uses State.replace_dump except [uploads.add_dump, restripping.Job.save]
 claim never uses uploads.add_dump except [uploads.upload]
 
 // Each application's quota. The library's default would be less than one large dump.
@@ -37,6 +38,7 @@ fn add_routes(edit router: http.Router<Text>) {
   apps.add_routes(edit router)
   uploads.add_routes(edit router)
   dumps.add_routes(edit router)
+  restripping.add_routes(edit router)
   router.health("/healthz", () => true)
 }
 

@@ -91,6 +91,10 @@ pub fn download(engineer: TestClient, uploaded: Reply) -> Reply {
   engineer.get("/apps/{uploaded.text_at("app")}/dumps/{uploaded.text_at("id")}/file")
 }
 
+pub fn strip_again(engineer: TestClient, uploaded: Reply) -> Reply {
+  engineer.post("/apps/{uploaded.text_at("app")}/dumps/{uploaded.text_at("id")}/strip", "")
+}
+
 fn file_of(id: Str) -> Text {
   row = stored_rows("dumps").first_where(it => it.key.contains(id)) else panic("no such dump")
   name = json.parse(row.value).at("file").at("blob").at("blob$").text() catch e { panic("{e}") }

@@ -38,7 +38,7 @@ pub DumpIndexes is store.Indexes<(Text, Text), Dump> {
     @build.add((app, dump.build))
     @signature.add((app, dump.signature))
     @build_and_signature.add((app, dump.build, dump.signature))
-    @report.add_unique(dump.report_key(app))
+    @report.add(dump.report_key(app))  // Two dumps may become alike when they're stripped again.
   }
 }
 
@@ -135,9 +135,9 @@ pub State is saved_state.Stored {
       tx.keeps_rule("a dump is saved only under the rules that stripped it", is_current)
     proved require kept_is_current
 
-    keeps_record = dumps.all_changes(before.dumps, (_, was, now) => is_valid_dump_edit(was, now))
-    kept_keeps_record = tx.keeps_rule("a stored dump keeps its record and its bytes", keeps_record)
-    proved require kept_keeps_record
+    only_loses = dumps.all_changes(before.dumps, (_, was, now) => is_valid_dump_edit(was, now))
+    kept_only_loses = tx.keeps_rule("a stored dump changes only by losing notes", only_loses)
+    proved require kept_only_loses
   }
 }
 
@@ -150,6 +150,11 @@ fn is_valid_edit(was: App?, now: App?) -> Bool {
 fn is_valid_dump_edit(was: Dump?, now: Dump?) -> Bool {
   earlier = was else return true
   later = now else return true
-  later == Dump { ..earlier, rules_version: later.rules_version, file: later.file }
-    and later.file.sha256 == earlier.file.sha256
+  notes_lost = i128(earlier.notes_kept) - i128(later.notes_kept)
+  later.build == earlier.build
+    and later.signature == earlier.signature
+    and later.machine == earlier.machine
+    and later.received_at == earlier.received_at
+    and i128(later.notes_stripped) - i128(earlier.notes_stripped) == notes_lost
+    and (notes_lost > 0 or (notes_lost == 0 and later.file.sha256 == earlier.file.sha256))
 }

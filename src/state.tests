@@ -29,8 +29,8 @@ fn dump_under(rules_version: Int) -> Dump {
     machine: "rig-1",
     received_at: Moment.epoch(),
     rules_version,
-    notes_kept: 0,
-    notes_stripped: 0,
+    notes_kept: 2,
+    notes_stripped: 1,
     file: attachments.fake_file(),
   }
 }
@@ -52,8 +52,12 @@ fn allows_dump_edit(make_edit: fn(edit Dump)) -> Bool {
   is_allowed_from(before, state => state.replace_dump("editor", "a", dump))
 }
 
-test "a stored dump keeps its record and its bytes" {
+test "a stored dump changes only by losing notes" {
   expect allows_dump_edit(_ => {})
+  smaller = attachments.fake_file("fewer notes")
+  expect allows_dump_edit(it => it = Dump { ..it, notes_kept: 1, notes_stripped: 2, file: smaller })
+  expect not allows_dump_edit(it => it = Dump { ..it, notes_kept: 1, file: smaller })
+  expect not allows_dump_edit(it => it = Dump { ..it, notes_kept: 3, notes_stripped: 0 })
   expect not allows_dump_edit(dump => dump.file = attachments.fake_file("other bytes"))
   expect not allows_dump_edit(dump => dump.build = "2.0")
   expect not allows_dump_edit(dump => dump.signature = "SIGBUS")

@@ -5,6 +5,22 @@ import server/blobs
 import ./container { Head }
 import ./state { database }
 
+const chunk_size = 1 << 20
+
+pub type Reader { file: File, at: Size = 0 }
+
+pub fn Reader.new(file: File) -> Reader { Reader { file } }
+
+// Returns the file's next bytes, or none at its end.
+pub fn Reader.next(edit self) -> List<u8>? {
+  if @at == @file.blob.size { return none }
+
+  upto = min(@at + chunk_size, @file.blob.size)
+  chunk = read(@file, @at, upto)
+  @at = upto
+  chunk
+}
+
 pub fn read_head(file: File) -> Head {
   header = read(file, 0, container.header_size)
   size = container.head_size(header) catch _ { panic("a dump was stored with a bad header") }

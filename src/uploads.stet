@@ -167,7 +167,8 @@ fn add_dump(edit state: State, edit tx: Tx, app: Str, stripped_by: App, dump: Du
 
   // A reporter that got no reply sends the dump again. The stored file may have been damaged since,
   // and only reading all of it could tell, so the new one always takes its place.
-  if state.dumps.find(it => it.report, dump.report_key(app)) is some(((_, first_id), first)) {
+  oldest_alike = state.dumps.all_with_key(it => it.report, dump.report_key(app)).limit(1).to_list()
+  if oldest_alike.first() is some(((_, first_id), first)) {
     renewed = Dump { ..first, rules_version: dump.rules_version, file: dump.file }
     state.replace_dump(app, first_id, renewed)
     return http.json_of(200, dumps.view(app, first_id, renewed))
