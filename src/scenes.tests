@@ -1,4 +1,5 @@
 // Helpers for the tests that run the real server on a simulated network, disk and clock.
+import io
 import json
 import multipart
 import server/scenarios {
@@ -95,6 +96,12 @@ pub fn strip_again(engineer: TestClient, uploaded: Reply) -> Reply {
   engineer.post("/apps/{uploaded.text_at("app")}/dumps/{uploaded.text_at("id")}/strip", "")
 }
 
+// This counts empty and unfinished files too, but not the store's own or the placeholder.
+pub fn count_dump_files() -> Int {
+  names = io.list_names("data/blobs") catch e { panic("{e}") }
+  names.count(name => not name.starts_with("-")) - 1
+}
+
 fn file_of(id: Str) -> Text {
   row = stored_rows("dumps").first_where(it => it.key.contains(id)) else panic("no such dump")
   name = json.parse(row.value).at("file").at("blob").at("blob$").text() catch e { panic("{e}") }
@@ -102,14 +109,14 @@ fn file_of(id: Str) -> Text {
 }
 
 // A place is counted round the file, so any number will do.
-pub type Damage = change_byte(u16) | cut_short(u16) | remove
+pub type Damage = change_byte(Size) | cut_short(Size) | remove
 
 pub fn damage_dump(id: Str, how: Damage) {
   path = file_of(id)
   var bytes = read_file_bytes(path) else panic("there's no such file")
   match how {
-    :change_byte(at) => bytes[Int(at) % bytes.size] ^= 1
-    :cut_short(at) => bytes.truncate(Int(at) % bytes.size)
+    :change_byte(at) => bytes[at % bytes.size] ^= 1
+    :cut_short(at) => bytes.truncate(at % bytes.size)
     :remove => return remove_file(path)
   }
 
