@@ -2,7 +2,7 @@
 import tasks
 import server/scenarios {
   Reply, TestClient, count_files_containing, power_loss, count_writes_containing, start,
-  stored_rows, wait,
+  stored_rows, wait, write_file,
 }
 import ./samples { dump, note }
 import ./scenes {
@@ -60,6 +60,17 @@ test "whatever fails, stripping leaves the old file and record or the new ones, 
     power_loss()
     start([])
     expect download(admin, stored).bytes() == new_file() and count_dump_files() == 1
+  })
+}
+
+// The store makes a file and its mark before either can be synced, so a cut may keep just the file.
+test "the empty file that a power cut can leave is gone after the next start" {
+  with_server(() => {
+    (admin, stored) = store_and_set_rule(old_file())
+    power_loss()
+    write_file("data/blobs/ce12c50a5f858e498d6fd8f9cfea599f", [])
+    start([])
+    expect not is_stripped(admin, stored)
   })
 }
 
