@@ -2,7 +2,8 @@
 import tasks
 import server/scenarios { count_files_containing, start, wait }
 import ./scenes {
-  Damage, crash, damage_dump, download, send_dump, set_up, stripped_crash, with_server,
+  Damage, count_dump_files, crash, damage_dump, download, send_dump, set_up, stripped_crash,
+  with_server,
 }
 
 with scenarios
@@ -32,13 +33,14 @@ test "whatever fails, a mending repeat leaves the damaged file or the good one, 
     reply = simulate(() => send_dump(rig, crash("mended")))
 
     start([])
+    expect count_files_containing("mended") == count_dump_files()
     expect admin.get("/apps/editor/dumps/{first.text_at("id")}").body == first.body
     stored = download(admin, first)
     if stored.status() == 503 {
       expect reply.end is not :status(200)
-      expect count_files_containing("mended") == if is_removed { 0 } else { 1 }
+      expect count_dump_files() == if is_removed { 0 } else { 1 }
     } else {
-      expect stored.bytes() == stripped_crash("mended") and count_files_containing("mended") == 1
+      expect stored.bytes() == stripped_crash("mended") and count_dump_files() == 1
     }
   })
 }

@@ -5,7 +5,9 @@ import server/scenarios {
   Reply, TestClient, count_files_containing, count_writes_containing, kill, power_loss, start,
   stored_rows, wait,
 }
-import ./scenes { crash, download, secret, send_dump, set_up, stripped_crash, with_server }
+import ./scenes {
+  count_dump_files, crash, download, secret, send_dump, set_up, stripped_crash, with_server,
+}
 
 with scenarios
 
@@ -15,6 +17,7 @@ fn path_of(uploaded: Reply) -> Text { "/apps/editor/dumps/{uploaded.text_at("id"
 fn is_stored(admin: TestClient, uploaded: Reply, memory: Str) -> Bool {
   record = admin.get(path_of(uploaded))
   is_listed = admin.get("/apps/editor/dumps").contains(uploaded.text_at("id"))
+  expect count_dump_files() == stored_rows("dumps").size
   if record.status() == 404 {
     expect not is_listed and download(admin, uploaded).status() == 404
     expect count_files_containing(memory) == 0
@@ -116,6 +119,7 @@ test "whatever fails, a small dump is stored whole or not at all" {
 
     start([])
     count = stored_rows("dumps").size
+    expect count_dump_files() == count
     expect count_files_containing("fragile") == count and count_writes_containing(secret) == 0
     if reply.end is :status(201) { expect is_stored(admin, reply, "fragile") }
 

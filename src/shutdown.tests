@@ -4,7 +4,7 @@ import server/scenarios {
   Reply, TestClient, count_files_containing, count_writes_containing, kill, power_loss,
   send_sigterm, start, wait,
 }
-import ./scenes { crash, secret, send_dump, set_up, stripped_crash, with_server }
+import ./scenes { count_dump_files, crash, secret, send_dump, set_up, stripped_crash, with_server }
 
 with scenarios
 
@@ -16,7 +16,7 @@ fn memory() -> Text { "stack ".repeat(40_000) }
 fn is_stored(admin: TestClient, reply: Reply) -> Bool {
   listed = admin.get("/apps/editor/dumps")
   count = listed.int_at("dumps.size")
-  expect count <= 1 and count_files_containing("registers") == count
+  expect count <= 1 and count_files_containing("registers") == count and count_dump_files() == count
   expect count_writes_containing(secret) == 0
   if reply.end is :status(201) { expect count == 1 }
   if count == 0 { return false }
