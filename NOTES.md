@@ -42,8 +42,7 @@ None.
 - A dump whose file is damaged or gone gets 503. A repeat mends it, since its file always takes the
   stored one's place. The record stays as it was, but for `rules_version`, which becomes the current
   one. A download that's under way goes on, and one that's resumed afterwards gets the whole file.
-- What a crash leaves of an upload is never listed, and is deleted at the next start. A power cut
-  before its first byte is written may leave an empty file for good.
+- What a crash leaves of an upload is never listed, and is deleted at the next start.
 - A machine's key can upload for any application, and outlasts the engineer who made it.
 - A machine has no quota. Records are kept in memory, up to about 7 KB each, and if one machine
   fills it, every application's uploads get 507 until some dumps are deleted.

@@ -63,6 +63,7 @@ fn main() {
       settings.Given = settings.give(DataFolder { path: folder }) {
     members.add_admin_from_env("ADMIN_NAME", "ADMIN_PASSWORD", database)
     state.keep_placeholder_file()
+    state.remove_empty_files() catch e { Log.line("couldn't look for empty files: {e}") }
     cores.each(config.core_count(port), _ => {
       http.serve(
         host,

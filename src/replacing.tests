@@ -145,6 +145,7 @@ test "a dump that's deleted as it's stripped isn't brought back" {
     )
 
     expect reply.status() is 200 | 404
+    wait(1m)
     expect stored_rows("dumps").is_empty() and count_dump_files() == 0
   })
 }

@@ -114,6 +114,20 @@ pub fn sync_unfinished_marks() {
   }
 }
 
+// A power cut that comes before that sync can still leave a file with no mark, but only an empty
+// one. A finished file is never empty, since it has a trailer. Call this before serving.
+pub fn remove_empty_files() {
+  folder = settings.Given<DataFolder>.get().path
+  for name in io.list_names("{folder}/blobs") {
+    if name.starts_with("-") { continue }  // It's the store's own.
+
+    path: Path = "{folder}/blobs/{name}"
+    if io.stat_no_follow(path) is some(stat) and stat.kind is :file and stat.size == 0 {
+      io.remove(path)
+    }
+  }
+}
+
 pub State is saved_state.Stored {
   keeps_members = true
   keeps_files = true
