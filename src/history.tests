@@ -1,6 +1,8 @@
 // Runs drawn histories of one application beside a plain model of NOTES.md's rules. After each
-// step, every stored dump has to download just as the model says.
-import server/scenarios { TestClient, start }
+// step, every stored dump has to be listed and download just as the model says.
+import codec
+import sha256
+import server/scenarios { Reply, TestClient, start }
 import ./samples { SampleNote, dump, note }
 import ./scenes { Damage, damage_dump, send_dump, set_up, with_server }
 
@@ -10,7 +12,14 @@ with scenarios
 type Choice = [Bool; 4]
 
 // A u8 picks one of the stored dumps.
-type Step = set_rules(Choice) | upload(Choice) | resend(u8) | damage(u8, Damage) | restart
+type Step =
+  | set_rules(Choice)
+  | upload(Choice)
+  | resend(u8)
+  | strip(u8)
+  | strip_all
+  | damage(u8, Damage)
+  | restart
 
 fn chosen<T: Copy>(choice: Choice, from: [T]) -> List<T> {
   [0, 1, 2, 3].filter(i => choice[i]).map(i => from[i])
@@ -38,15 +47,33 @@ fn file_with(notes: [SampleNote], gap: Str = "") -> List<u8> {
   dump(notes, [copy "the stack".bytes], gap, is_reversed: true)
 }
 
-data Stored { id: Text, sent: List<SampleNote>, notes: List<SampleNote>, is_damaged: Bool = false }
+data Stored {
+  id: Text,
+  received_at: Text,
+  rules_version: Int,
+  sent: List<SampleNote>,
+  notes: List<SampleNote>,
+  is_damaged: Bool = false,
+}
 
 fn Stored.path(self) -> Text { "/apps/editor/dumps/{@id}" }
+
+fn Stored.check_record(self, reply: Reply, at: Str = "") {
+  file = file_with(@notes)
+  expect reply.text_at("{at}id") == @id and reply.text_at("{at}received_at") == @received_at
+  expect reply.int_at("{at}rules_version") == @rules_version
+  expect reply.int_at("{at}notes_kept") == @notes.size
+  expect reply.int_at("{at}notes_stripped") == @sent.size - @notes.size
+  expect reply.int_at("{at}size") == file.size
+  expect reply.text_at("{at}sha256") == codec.hex(sha256.sha256(file))
+}
 
 // The oldest dump comes first.
 data Model {
   admin: TestClient,
   rig: TestClient,
   rules: Choice = [true, false, false, false],
+  rules_version: Int = 1,
   dumps: List<Stored> = [],
 }
 
@@ -63,10 +90,13 @@ fn Model.take_step(edit self, step: Step) {
     :set_rules(choice) => {
       rules = chosen(choice, all_rules).join(",")
       expect @admin.put("/apps/editor", "\{\"rules\":[{rules}]\}").status() == 200
+      if choice != @rules { @rules_version += 1 }
       @rules = choice
     }
     :upload(choice) => @upload(chosen(choice, all_notes()))
     :resend(number) => @upload(@dumps[@pick(number) else return].sent)
+    :strip(number) => @strip(@pick(number) else return)
+    :strip_all => for index in 0..@dumps.size { @strip(index) }
     :damage(number, how) => {
       edit stored = @dumps[@pick(number) else return]
       if not stored.is_damaged { damage_dump(stored.id, how) }
@@ -80,15 +110,27 @@ fn Model.upload(edit self, sent: [SampleNote]) {
   reply = send_dump(@rig, file_with(sent, gap: "--"))
   notes = @kept(sent)
   if @dumps.find_where(stored => stored.notes == notes) is some(first) {
-    expect reply.status() == 200 and reply.text_at("id") == @dumps[first].id
-    @dumps[first].is_damaged = false
+    @dumps[first] = Stored { ..@dumps[first], rules_version: @rules_version, is_damaged: false }
+    expect reply.status() == 200
+    @dumps[first].check_record(reply)
   } else {
     expect reply.status() == 201
-    @dumps.push(Stored { id: reply.text_at("id"), sent, notes })
+    (id, received_at) = (reply.text_at("id"), reply.text_at("received_at"))
+    @dumps.push(Stored { id, received_at, rules_version: @rules_version, sent, notes })
   }
 }
 
-fn Model.check(self, stored: Stored, edit tags: Map<Text, Text>) {
+fn Model.strip(edit self, index: Size) {
+  stored = @dumps[index]
+  reply = @admin.post("{stored.path()}/strip", "")
+  expect reply.status() == if stored.is_damaged { 503 } else { 200 }
+  if stored.is_damaged { return }
+
+  @dumps[index] = Stored { ..stored, rules_version: @rules_version, notes: @kept(stored.notes) }
+  @dumps[index].check_record(reply)
+}
+
+fn Model.check_download(self, stored: Stored, edit tags: Map<Text, Text>) {
   whole = @admin.get("{stored.path()}/file")
   if whole.status() == 200 { tags[stored.id] = whole.header("etag") }
   resumed = @admin
@@ -108,14 +150,19 @@ fn Model.check(self, stored: Stored, edit tags: Map<Text, Text>) {
   }
 }
 
-test "after any history, each dump downloads as the model says" (steps: [Step; 24]) {
+test "after any history, each dump is listed and downloads as the model says" (steps: [Step; 32]) {
   set_time_limit(3m)
   with_server(() => {
     (admin, rig) = set_up()
     var model = Model { admin, rig }, tags = Map<Text, Text>()
     for step in steps {
       model.take_step(step)
-      for stored in model.dumps { model.check(stored, edit tags) }
+      listed = admin.get("/apps/editor/dumps")
+      expect listed.int_at("dumps.size") == model.dumps.size
+      for place, stored in model.dumps.reversed() {
+        stored.check_record(listed, "dumps.{place}.")
+        model.check_download(stored, edit tags)
+      }
     }
   })
 }

@@ -43,7 +43,8 @@ test "a token that's found in stored dumps is held back, and then stripped" {
     expect download(admin, e).bytes() == e_file
     expect admin.get("/apps/editor/dumps").body == listed.body
     _ = admin.put("/apps/editor", old_rules)
-    expect download(admin, d).bytes().size == 171
+    freed = download(admin, d)
+    expect freed.bytes().size == 171
     _ = admin.put("/apps/editor", new_rules)
     expect is_held_back(download(admin, d))
     start([])
@@ -65,6 +66,9 @@ test "a token that's found in stored dumps is held back, and then stripped" {
       expect stripped.text_at(name) == d.text_at(name)
     }
 
+    // A download of the old file can't be resumed with part of the new one.
+    resumer = admin.with_header("range", "bytes=100-").with_header("if-range", freed.header("etag"))
+    expect download(resumer, d).bytes() == stripped_file
     expect download(admin, d).bytes() == stripped_file
     expect stripped.text_at("sha256") == codec.hex(sha256.sha256(stripped_file))
     expect count_files_containing("auxv-token") == 0
