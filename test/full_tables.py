@@ -5,7 +5,7 @@ import random
 import time
 
 from dump_format import dump, head, head_size
-from harness import download, server, set_up, upload
+from harness import download, is_held_back, send, server, set_up, strip_again, upload
 
 FULL = 65_536
 owners = [b"%032d" % i for i in range(400)]
@@ -23,6 +23,20 @@ with server():
     kept = [note for note in notes if note[1] % 400 >= 200]
     assert download(token, replies[0][1]).read() == dump(kept, segments)
     print(f"8 uploads took {time.monotonic() - began:.2f} s")
+
+    # The slowest check of a download has a full table, and only its last note matches a rule.
+    send("PUT", "/apps/editor", token, {"rules": []})
+    status, record = upload(key, file)
+    assert status == 201, record
+    misses = [{"owner": "%032d" % i} for i in range(400, 599)]
+    send("PUT", "/apps/editor", token, {"rules": misses + [{"type": FULL - 1}]})
+    began = time.monotonic()
+    assert is_held_back(token, record)
+    print(f"holding it back took {time.monotonic() - began:.2f} s")
+    with concurrent.futures.ThreadPoolExecutor(8) as pool:
+        records = list(pool.map(lambda _: strip_again(token, record), range(8)))
+    assert [stripped["notes_stripped"] for stripped in records] == [1] * 8, records
+    assert download(token, record).read() == dump(notes[:-1], segments)
 
     # The slowest refusal has its ranges in no order, and only the last entry is bad.
     offsets = [head_size(FULL, FULL) + i for i in range(2 * FULL)]

@@ -33,13 +33,17 @@ def connect():
     return http.client.HTTPConnection("127.0.0.1", int(os.environ["PORT"]), timeout=120)
 
 
-def send(method, path, token=None, body=None):
+def request(method, path, token=None, body=None):
     headers = {"Content-Type": "application/json"}
     if token:
         headers["Authorization"] = f"Bearer {token}"
     connection = connect()
     connection.request(method, path, body and json.dumps(body), headers)
-    response = connection.getresponse()
+    return connection.getresponse()
+
+
+def send(method, path, token=None, body=None):
+    response = request(method, path, token, body)
     assert response.status < 300, (response.status, response.read())
     return response
 
@@ -76,6 +80,15 @@ def upload(key, file):
 
 def download(token, record):
     return send("GET", f"/apps/editor/dumps/{record['id']}/file", token)
+
+
+def is_held_back(token, record):
+    response = request("GET", f"/apps/editor/dumps/{record['id']}/file", token)
+    return response.status == 409 and json.load(response)["error"] == "needs_stripping"
+
+
+def strip_again(token, record):
+    return json.load(send("POST", f"/apps/editor/dumps/{record['id']}/strip", token))
 
 
 def is_on_disk(text):
