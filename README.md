@@ -35,6 +35,28 @@ Once it's deployed, set `HOSTS` to the names that it's called by. In another she
     curl --oauth2-bearer $token "$api/apps/editor/dumps?build=1.4.2&signature=SIGSEGV-in-redraw"
     curl --oauth2-bearer $token $api/apps/editor/dumps/$id/file -o tmp/stripped.cdmp
 
+## When a stored dump holds a secret
+Add a rule for the note. From then on, each stored dump that has such a note is held back: its
+download gets 409 `needs_stripping`. Nothing is destroyed yet, so if the rule was a mistake, just
+remove it. Once you're sure of it, strip the dumps again, which can't be undone.
+
+This strips all of an application's dumps that were stored under older rules, a page at a time:
+
+    get() { curl -sS --fail-with-body --oauth2-bearer $token "$@"; }
+    version=$(get $api/apps/editor | field rules_version)
+    from=
+    while page=$(get -G $api/apps/editor/dumps -d limit=200 --data-urlencode "from=$from"); do
+      for id in $(printf %s "$page" | python3 -c "import json, sys
+    print(*(d['id'] for d in json.load(sys.stdin)['dumps'] if d['rules_version'] < $version))"); do
+        get -X POST $api/apps/editor/dumps/$id/strip || echo " $id wasn't stripped"
+        echo
+      done
+      from=$(printf %s "$page" | python3 -c "import json, sys; print(json.load(sys.stdin).get('next', ''))")
+      [ -n "$from" ] || break
+    done
+
+It's safe to run again. The disk needs room for a second copy of the dump that's being stripped.
+
 ## Routes
 
 | Route | Who | What it does |
