@@ -3,8 +3,9 @@ import error
 import json { Json }
 import server/attachments
 import server/http { Request, Response, SignedIn }
+import server/saved_state
 import server/verbs { Verbs }
-import ./note_rules { must_strip }
+import ./note_rules { is_forbidden, must_strip }
 import ./paging { PageSize }
 import ./state { database, App, Dump, Label, Name, State }
 import ./stored_file
@@ -86,15 +87,34 @@ fn show(_: SignedIn<Text>, request: Request, app: Name, id: Str) -> DumpView {
 
 // Returns a dump, and the rules that its application has at the same moment.
 pub fn find_with_rules(state: State, app: Str, id: Str) -> (Dump, App) {
+  claim if succeeds {
+    state.dumps.row((app, id)) == result.0 and state.apps.row(app) == result.1
+  }
+
   (error.found(state.dumps.get((app, id))), error.found(state.apps.get(app)))
 }
 
 fn needs_stripping(dump: Dump, current: App) -> Bool {
+  // A dump was stripped by the rules of its version. Under any others, its own table decides.
+  claim if dump.rules_version == current.rules_version { succeeds and not result }
+  claim if succeeds and dump.rules_version != current.rules_version {
+    any stored_file.read_head(file) returned head {
+      file == dump.file and result == any note in head.notes { is_forbidden(current.rules, note) }
+    }
+  }
+
   if dump.rules_version == current.rules_version { return false }
   stored_file.read_head(dump.file).notes.any(note => must_strip(current.rules, note))
 }
 
 fn send_file(_: SignedIn<Text>, edit out: http.Stream, request: Request, app: Name, id: Str) {
+  // The record and the rules are from one moment, which is after the request began.
+  claim before send_unless_held_back(_, _, _, dump, current) {
+    last saved_state.Database<State>.state returned tables
+      and tables.dumps.row((app, id)) == dump
+      and tables.apps.row(app) == current
+  }
+
   loop {
     (dump, current) = find_with_rules(database.state(), app, id)
     send_unless_held_back(edit out, request, "{app}-{id}.cdmp", dump, current) catch e {
@@ -115,6 +135,10 @@ fn send_unless_held_back(
   dump: Dump,
   current: App,
 ) {
+  claim before attachments.send(_, _, file, _, _, _) {
+    file == dump.file and needs_stripping(dump, current) returned false
+  }
+
   if needs_stripping(dump, current) {
     fail error.conflict("this dump has a note that a rule names", code: "needs_stripping")
   }

@@ -18,10 +18,15 @@ import ./restripping
 import ./state { database, DataFolder, State }
 import ./uploads
 
-// So the claims of these two functions cover every dump.
+// So the claims of these functions cover every dump that's added or changed.
 claim never uses State.insert_dump except [uploads.add_dump]
 claim never uses State.replace_dump except [uploads.add_dump, restripping.Job.save]
 claim never uses uploads.add_dump except [uploads.upload]
+claim never uses restripping.Job.save except [restripping.Job.run]
+
+// And these cover every dump that's sent.
+claim never uses attachments.send except [dumps.send_unless_held_back]
+claim never uses dumps.send_unless_held_back except [dumps.send_file]
 
 // Each application's quota. The library's default would be less than one large dump.
 const quota = attachments.Options { max_bytes_per_owner: 1 << 40, max_files_per_owner: 1_000_000 }

@@ -1,11 +1,14 @@
 // The route by which an engineer strips a stored dump again, by its application's current rules.
 import error
+import io
 import server/attachments { File }
 import server/http { SignedIn }
 import server/rules
+import server/saved_state
 import server/verbs { Verbs }
 import ./dumps { DumpView }
 import ./intake { Intake }
+import ./note_rules { is_forbidden }
 import ./state { database, sync_unfinished_marks, App, Dump, Name, State }
 import ./stored_file { Reader }
 
@@ -18,6 +21,8 @@ pub fn add_routes(edit router: http.Router<Text>) {
 // A dump and its application's rules, as they were when the request began.
 data Job { app: Text, id: Text, dump: Dump, stripped_by: App }
 
+data NewFile { file: File, notes_lost: Int } where notes_lost > 0
+
 fn strip(caller: SignedIn<Text>, app: Name, id: Str) -> DumpView {
   (dump, stripped_by) = dumps.find_with_rules(database.state(), app, id)
   job = Job { app, id, dump, stripped_by }
@@ -25,13 +30,35 @@ fn strip(caller: SignedIn<Text>, app: Name, id: Str) -> DumpView {
     if e.status != 503 { fail e }
 
     // The file may be gone because its dump was deleted, or was given another.
-    job.newer_record(database.state()) else fail e
+    latest = job.latest_record(database.state())
+    if latest.file == dump.file { fail e }
+    latest
   }
 
   dumps.view(app, id, stripped)
 }
 
 fn Job.run(self, caller: SignedIn<Text>) -> Dump {
+  // A dump is changed only once the whole of its file has been stripped by the job's rules.
+  claim before Job.save {
+    any Intake.next(stream) returned none { stream.has_stripped_by(@stripped_by.rules) }
+  }
+
+  // It keeps its file only if they name none of its notes.
+  claim before Job.save(_, _, new_file) {
+    any Intake.start returned stream {
+      notes = stream.stripper.original.notes
+      kept = notes.filter(note => not is_forbidden(@stripped_by.rules, note))
+      notes.size - kept.size == (new_file?.notes_lost else 0)
+    }
+  }
+
+  // The store's file is the only one that's written, and it gets one stream from its first byte.
+  claim never uses files except [attachments.create, saved_state.Store, io.sync, Reader.next]
+  claim before Reader.new(file) { file == @dump.file and Reader.new never called }
+  claim Intake.start.calls.size <= 1
+  claim before attachments.create { Intake.next never called and attachments.create never called }
+
   var old_file = Reader(@dump.file)
   var intake = Intake.start(@stripped_by.rules, @dump.file.blob.size, () => @read(edit old_file))
   notes_lost = intake.stripper.original.notes.size - intake.stripper.kept.notes.size
@@ -39,7 +66,7 @@ fn Job.run(self, caller: SignedIn<Text>) -> Dump {
   // Such a dump keeps its file, which is still read to its end, in case it's damaged.
   if notes_lost == 0 {
     while intake.next(() => @read(edit old_file)) is not none {}
-    return database.change(rules.caller(caller), (state, _) => @save(edit state, @dump.file, 0))
+    return database.change(rules.caller(caller), (state, _) => @save(edit state, none))
   }
 
   var is_new_file = true
@@ -49,43 +76,60 @@ fn Job.run(self, caller: SignedIn<Text>) -> Dump {
     database.upload_folder(),
     @dump.file.blob.size,
     () => {
+      // The store is given each of the stream's chunks, just as it came.
+      claim Intake.next.calls.size <= 1
+      claim if succeeds { last Intake.next returned next and next == result }
+
       if replace(edit is_new_file, false) { sync_unfinished_marks() }
       intake.next(() => @read(edit old_file))
     },
     database,
-    (state, _, file) => @save(edit state, file, notes_lost),
+    (state, _, file) => @save(edit state, NewFile { file, notes_lost }),
   )
 }
 
 // Stops the job at its next chunk if the rules change, so that it doesn't copy what they now name.
 fn Job.read(self, edit old_file: Reader) -> List<u8>? {
   chunk = old_file.next()
-  _ = @newer_record(database.state())
+  _ = @latest_record(database.state())
   chunk
 }
 
-// Returns the dump's record if another request has done the job meanwhile, as any that gives it a
-// new file under these rules has. Fails if the dump is gone, or the rules have changed.
-fn Job.newer_record(self, state: State) -> Dump? {
+// Returns the dump's record as it is now. Fails if it's gone, or the rules have changed.
+fn Job.latest_record(self, state: State) -> Dump {
+  claim if succeeds {
+    state.dumps.row((@app, @id)) == result and state.apps.row(@app) == @stripped_by
+  }
+
   (dump, current) = dumps.find_with_rules(state, @app, @id)
   if current != @stripped_by {
     fail error.conflict("the rules changed meanwhile, so strip it again", code: "rules_changed")
   }
 
-  if dump.file == @dump.file { none } else { dump }
+  dump
 }
 
-fn Job.save(self, edit state: State, file: File, notes_lost: Int) -> Dump {
-  if @newer_record(state) is some(newer) { return newer }
-
-  stripped = Dump {
-    ..@dump,
-    rules_version: @stripped_by.rules_version,
-    notes_kept: @dump.notes_kept - notes_lost,
-    notes_stripped: @dump.notes_stripped + notes_lost,
-    file,
+fn Job.save(self, edit state: State, new_file: NewFile?) -> Dump {
+  // The change that saves it finds the file that was read, and the rules that were used.
+  claim before State.replace_dump(tables, app, id, stripped) {
+    app == @app
+      and id == @id
+      and tables.apps.row(app) == @stripped_by
+      and tables.dumps.row((app, id))?.file == @dump.file
+      and stripped.file == (new_file?.file else @dump.file)
   }
 
-  state.replace_dump(@app, @id, stripped)
-  stripped
+  // If it has another file, a request under these same rules has already done the job.
+  var dump = @latest_record(state)
+  if dump.file != @dump.file { return dump }
+
+  dump.rules_version = @stripped_by.rules_version
+  if new_file is some(new) {
+    dump.file = new.file
+    dump.notes_kept -= new.notes_lost
+    dump.notes_stripped += new.notes_lost
+  }
+
+  state.replace_dump(@app, @id, dump)
+  dump
 }

@@ -2,7 +2,7 @@
 // is damaged or gone.
 import server/attachments { File }
 import server/blobs
-import ./container { Head }
+import ./container { Head, is_head_of }
 import ./state { database }
 
 const chunk_size = 1 << 20
@@ -22,6 +22,13 @@ pub fn Reader.next(edit self) -> List<u8>? {
 }
 
 pub fn read_head(file: File) -> Head {
+  claim if succeeds {
+    last read(source, from, _) returned bytes
+      and source == file
+      and from == 0
+      and is_head_of(result, bytes)
+  }
+
   header = read(file, 0, container.header_size)
   size = container.head_size(header) catch _ { panic("a dump was stored with a bad header") }
   head = read(file, 0, size)

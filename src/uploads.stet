@@ -163,6 +163,18 @@ fn add_dump(edit state: State, edit tx: Tx, app: Str, stripped_by: App, dump: Du
     name == app and identical(inserted, dump) and tables.apps.row(app) == stripped_by
   }
 
+  // A repeat gives a stored dump its own file, which has the same hash, and changes no count.
+  claim before State.replace_dump(tables, name, id, renewed) {
+    name == app
+      and tables.apps.row(app) == stripped_by
+      and tables.dumps.row((app, id)) is some(first)
+      and first.report_key(app) == dump.report_key(app)
+      and renewed == Dump { ..first, rules_version: dump.rules_version, file: dump.file }
+  }
+
+  // An upload is never answered and then thrown away.
+  claim if succeeds { State.insert_dump called or State.replace_dump called }
+
   check_rules(state, app, stripped_by)
 
   // A reporter that got no reply sends the dump again. The stored file may have been damaged since,
