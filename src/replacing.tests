@@ -1,8 +1,8 @@
 // Whatever meets a dump while it's being stripped again, it ends up wholly old or wholly new.
 import tasks
 import server/scenarios {
-  Reply, TestClient, count_files_containing, power_loss, count_writes_containing, start,
-  stored_rows, wait, write_file,
+  Reply, TestClient, count_files_containing, count_writes_containing, power_loss, send_sigterm,
+  set_disk_fault, start, stored_rows, wait, write_file,
 }
 import ./samples { dump, note }
 import ./scenes {
@@ -116,6 +116,24 @@ test "a dump that's deleted while it's read gets 404, and isn't taken for damage
     reply =
       strip_while(admin, stored, () => { expect admin.delete(path_of(stored)).status() == 204 })
     expect reply.status() == 404 and stored_rows("dumps").is_empty() and count_dump_files() == 0
+  })
+}
+
+test "SIGTERM lets stripping finish, or on a slow disk leaves the dump as it was" {
+  with_server(() => {
+    padding = note("CORE", 2, ".".repeat(6 << 20))
+    file = dump([note("AUXV", 6, "swordfish"), padding])
+    (admin, stored) = store_and_set_rule(file)
+    is_slow = each(true, false)
+    if is_slow { set_disk_fault(:slow(30s)) }
+    reply = strip_while(admin, stored, send_sigterm)
+
+    set_disk_fault(:ok)
+    start([])
+    _ = admin.put("/apps/editor", `{"rules":[]}`)
+    expect count_dump_files() == 1 and (reply.end is :status(200)) == not is_slow
+    expect admin.get(path_of(stored)).body == if is_slow { stored.body } else { reply.body }
+    expect download(admin, stored).bytes() == if is_slow { file } else { dump([padding]) }
   })
 }
 
