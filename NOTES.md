@@ -1,12 +1,13 @@
 # Notes
 
 ## Open questions
-None.
+- **Should a repeat also mend the newer of two dumps that are alike?** Today it mends only the older
+  one, whose record it gets. If the newer one's file is damaged, it gets 503 until it's deleted.
 
 ## Rules that must always hold
 1. A dump is stored only if every range lies inside the file, no two ranges overlap, and each
    table's count matches its entries. Otherwise it's refused, and the first bad entry is named.
-2. No note that matches one of the application's rules is stored, even if the rules change while
+2. An upload stores no note that matches one of the application's rules, even if they change while
    the dump is on its way. Its bytes don't reach the disk if they arrive after the rule is set.
    Those that arrived before may stay, unencrypted, in the unfinished file until more arrives, the
    upload times out, or the next start.
@@ -42,6 +43,8 @@ None.
 - A dump whose file is damaged or gone gets 503. A repeat mends it, since its file always takes the
   stored one's place. The record stays as it was, but for `rules_version`, which becomes the current
   one. A download that's under way goes on, and one that's resumed afterwards gets the whole file.
+- A dump that's held back has no repeat, since the same upload now loses more notes and is a new
+  dump. If its tables can't be read, it gets 503 and not 409.
 - What a crash leaves of an upload is never listed, and is deleted at the next start.
 - A machine's key can upload for any application, and outlasts the engineer who made it.
 - A machine has no quota. Records are kept in memory, up to about 7 KB each, and if one machine

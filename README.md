@@ -118,14 +118,37 @@ NOTES.md has the rules that they're about.
 - It records a dump only once the stream has ended cleanly, and only if the application has those
   very rules in the change that saves it. The record has their version, and the machine that the
   caller's key belongs to. No other code can add a dump.
+- An upload that succeeds is saved, as a new dump or as a stored one's file. In that case the two
+  have the same application, machine, build, signature and hash, and nothing else in the record
+  changes but `rules_version`.
 
-**For every route,** it's proved that changed rules get a new version, that a dump is saved only
-under the current one, and that a stored dump is never edited. Those are checked at every change
-too. It's also proved that every route but `/login` and `/healthz` asks for a token or a key.
+**The download route** is proved to take a dump and its application's rules from one moment of the
+request. It sends the file only if the dump has those rules' version, or if the table that it reads
+from the file has no note that they match.
+
+**Stripping again** is proved to use the same stream as an upload:
+- It changes a dump only once the stream has ended cleanly, and only if the dump still has the file
+  that was opened, and the application those very rules, in the change that saves it.
+- It hands the store each chunk unchanged, and writes no other file. It saves a dump with its old
+  file only if the rules match none of its notes.
+- No code but this and a repeat can change a stored dump.
+
+**For every route,** it's proved that changed rules get a new version, and that a dump is saved only
+under the current one. A stored dump keeps its build, signature, machine and `received_at`. Its
+`notes_kept` can only fall, by as much as `notes_stripped` rises, and its hash changes only if they
+do. Those are checked at every change too. It's also proved that every route but `/login` and
+`/healthz` asks for a token or a key.
 
 The proofs stop there, and these are only tested:
 - That the bytes which the proofs call the upload are the form's whole file, and that the store
   saves what it's handed as that record's file.
+- That a stored file is read back whole and in order, and that damage to it gets 503.
+- That a dump with no matching note downloads, that a repeat mends a damaged one, and what a record
+  shows after either kind of change. Drawn histories of rules, uploads, stripping, damage and
+  restarts check those against a model.
+- That replacing a file leaves the old file and record or the new ones, and no spare file. It's
+  tried with kills, power cuts, a failing disk and SIGTERM.
+- What stripping again answers when it meets a new rule, a deletion or another engineer.
 - That a sound dump gets past the form and the store, however large its parts are and however slowly
   they arrive.
 - That the rules which an engineer sends are the ones saved.
@@ -138,6 +161,7 @@ The proofs stop there, and these are only tested:
 - Which kind of caller may use each route, and that a revoked key stores nothing.
 - That no reply or log gives away a stripped note's bytes, and that a stranger or another machine
   can't tell what a dump holds. A dump's id may show how many came before it.
-- Which uploads count as repeats.
+- Which uploads count as repeats, and that the older of two alike dumps answers.
 - Listing, downloading, and a record's build, signature and counts of notes.
-- The largest dump, the largest stripped note and the fullest tables, through the built server.
+- The largest dump, the largest stripped note and the fullest tables, through the built server. The
+  largest dump and the fullest tables are also held back and stripped again.

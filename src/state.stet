@@ -149,6 +149,7 @@ pub State is saved_state.Stored {
       tx.keeps_rule("a dump is saved only under the rules that stripped it", is_current)
     proved require kept_is_current
 
+    // This can't see a file's notes. The claims of `replace_dump`'s callers say which ones go.
     only_loses = dumps.all_changes(before.dumps, (_, was, now) => is_valid_dump_edit(was, now))
     kept_only_loses = tx.keeps_rule("a stored dump changes only by losing notes", only_loses)
     proved require kept_only_loses

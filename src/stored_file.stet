@@ -35,6 +35,7 @@ pub fn read_head(file: File) -> Head {
   container.read_head(head) catch _ { panic("a dump was stored with a bad header") }
 }
 
+// server/attachments can only send a file, and leaves reading one to server/blobs.
 fn read(file: File, from: Size, upto: Size) -> List<u8> {
   var bytes = List<u8>()
   blobs.read(database.upload_folder(), file.blob, from, upto, chunk => bytes.extend(chunk))
