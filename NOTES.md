@@ -1,8 +1,7 @@
 # Notes
 
 ## Open questions
-- **Should a repeat also mend the newer of two dumps that are alike?** Today it mends only the older
-  one, whose record it gets. If the newer one's file is damaged, it gets 503 until it's deleted.
+None.
 
 ## Rules that must always hold
 1. A dump is stored only if every range lies inside the file, no two ranges overlap, and each
@@ -11,15 +10,18 @@
    the dump is on its way. Its bytes don't reach the disk if they arrive after the rule is set.
    Those that arrived before may stay, unencrypted, in the unfinished file until more arrives, the
    upload times out, or the next start.
-3. Every other note, and every memory segment, is stored with its original bytes.
+3. Every other note, and every segment's byte that no mask rule has covered, is stored as it was
+   uploaded.
 4. A shutdown or a crash during an upload leaves the whole stripped dump and its record, or neither.
 5. Only a machine with a live key can upload, and only an engineer can read a dump or set rules.
 6. No download that begins after a rule is set gives a note that matches it, for as long as the rule
    stands.
 7. A shutdown or a crash while a file is replaced leaves the old file and record, or the new ones,
    and no spare file after the next start.
-8. A stored dump changes only by losing notes that match the current rules. Every other note and
-   every segment keeps its original bytes.
+8. A stored dump changes only by the current rules: it loses the notes that they match, and the
+   bytes that they cover are masked.
+9. A covered byte that arrives after its rule is set never reaches the disk unmasked. No download
+   that begins after the rule is set gives one unmasked, for as long as the rule stands.
 
 ## Other rules
 - The layout in README.md is the format. The reporter supplies the crash signature, and the service
@@ -31,6 +33,14 @@
   more of its body arrives, or after 60 s of silence. It gets 409 `rules_changed` (or 408 if
   it was silent), and has to be sent again.
 - An owner's name ends at its first NUL, and a rule has to match it exactly, case included.
+- A mask rule has a prefix of 3 to 100 bytes, with no NUL and no `*`, and has no owner or type. It
+  counts toward the 200 rules, and a change of it is a change of the rules like any other.
+- Wherever a prefix occurs in a segment, byte for byte, it covers every byte after it, up to the
+  next NUL or the segment's end. Each is stored as `*`, even if it's part of another prefix. Each
+  segment is searched by itself, and notes are never masked. The rules' order doesn't matter.
+- `bytes_masked` is how many bytes masking has changed since the upload, so a byte that was already
+  `*` doesn't count. It's 0 for a dump from before there were mask rules. Removing a rule brings no
+  masked byte back.
 - Segments' ranges are checked like the notes', and come after them when the first bad entry is
   chosen. Of two entries that overlap, the later one is bad.
 - An empty range overlaps nothing, but its offset can't be past the end of the file.
@@ -38,28 +48,33 @@
 - A header that gives a table more than the largest size gets 413, whatever its count is, and no
   entry is named.
 - Bytes that are in no note and no segment aren't stored.
-- An upload with the same application, machine, build, signature and stripped bytes as a stored dump
-  is a repeat. It gets 200 and that dump's record, where a new one gets 201.
+- An upload with the same application, machine, build, signature and stripped, masked bytes as a
+  stored dump is a repeat. It gets 200 and that dump's record, with the counts that it had, where a
+  new one gets 201.
 - A dump whose file is damaged or gone gets 503. A repeat mends it, since its file always takes the
   stored one's place. The record stays as it was, but for `rules_version`, which becomes the current
   one. A download that's under way goes on, and one that's resumed afterwards gets the whole file.
-- A dump that's held back has no repeat, since the same upload now loses more notes and is a new
-  dump. If its tables can't be read, it gets 503 and not 409.
+- A dump that's held back has no repeat, since the same upload now loses more and is a new dump. If
+  its tables can't be read, or it's damaged before its first byte to mask, it gets 503 and not 409.
 - What a crash leaves of an upload is never listed, and is deleted at the next start.
 - A machine's key can upload for any application, and outlasts the engineer who made it.
 - A machine has no quota. Records are kept in memory, up to about 7 KB each, and if one machine
   fills it, every application's uploads get 507 until some dumps are deleted.
-- While a stored dump has a note that matches a current rule, its download, whole or resumed, gets
-  409 `needs_stripping`. It's still listed, shown and deletable. Setting rules changes no stored
-  dump, so removing the rule frees it. A download that began before the rule was set may finish.
+- While a stored dump has a note that matches a current rule, or a byte that one would change, its
+  download, whole or resumed, gets 409 `needs_stripping`. It's still listed, shown and deletable.
+  Setting rules changes no stored dump, so removing the rule frees it. A download that began before
+  the rule was set may finish.
+- While an application has a mask rule, each download of a dump under older rules waits until the
+  dump has been searched. Stripping it again ends that.
 - Stripping a dump again keeps its id, build, signature, machine, `received_at` and place in lists.
   `rules_version` becomes the current one, `size`, `sha256` and `notes_kept` describe the new file,
-  and `notes_stripped` counts all that went since the upload. The old file is deleted. If no note
-  matches, the dump keeps its file, and only `rules_version` can change.
+  and `notes_stripped` and `bytes_masked` count all that went since the upload. The old file is
+  deleted. If nothing is to change, the dump keeps its file, and only `rules_version` can change.
 - Stripping again gets 404 if the dump is unknown or is deleted meanwhile, or else 409
   `rules_changed` if the rules change meanwhile, or else 503 if any of the file is damaged. None of
   those changes a dump. It's given up after 24 hours.
-- Two dumps that become alike both stay. A repeat gets the older one's record, and mends that one.
+- Two dumps that become alike both stay. A repeat gets the older one's record, and mends only that
+  one. If the newer one's file is damaged, it gets 503 until it's deleted.
 - A download may go on for up to 30 s after its engineer is removed.
 - Dumps are kept until an engineer deletes them. An application can't be deleted.
 - An upload can have 4 GiB, and each table 65,536 entries. An application can have 200 rules, and
