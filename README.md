@@ -14,7 +14,10 @@ downloaded.** A process's environment, for one, is on its stack too.
     ADMIN_NAME=admin ADMIN_PASSWORD='a long password' tmp/main
 
 It listens on `HOST` and `PORT` (127.0.0.1:8080), and keeps everything in the folder `DATA` (data).
-Once it's deployed, set `HOSTS` to the names that it's called by. In another shell:
+Once it's deployed, set `HOSTS` to the names that it's called by. It also opens a free port on
+127.0.0.1, through which it reads its own stored files, and which refuses anyone else.
+
+In another shell:
 
     field() { python3 -c "import json, sys; print(json.load(sys.stdin)['$1'])"; }
     api=http://127.0.0.1:8080

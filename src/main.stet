@@ -16,6 +16,7 @@ import ./engineers
 import ./machines
 import ./restripping
 import ./state { database, DataFolder, State }
+import ./stored_file { OpenTickets, ReadingPort, Tickets }
 import ./uploads
 
 // So the claims of these functions cover every dump that's added or changed.
@@ -24,8 +25,8 @@ claim never uses State.replace_dump except [uploads.add_dump, restripping.Job.sa
 claim never uses uploads.add_dump except [uploads.upload]
 claim never uses restripping.Job.save except [restripping.Job.run]
 
-// And these cover every dump that's sent.
-claim never uses attachments.send except [dumps.send_unless_held_back]
+// And these cover every dump that's sent, but for those that the server sends to itself.
+claim never uses attachments.send except [dumps.send_unless_held_back, stored_file.send_to_reader]
 claim never uses dumps.send_unless_held_back except [dumps.send_file]
 
 // Each application's quota. The library's default would be less than one large dump.
@@ -44,6 +45,7 @@ fn add_routes(edit router: http.Router<Text>) {
   uploads.add_routes(edit router)
   dumps.add_routes(edit router)
   restripping.add_routes(edit router)
+  stored_file.add_routes(edit router)
   router.health("/healthz", () => true)
 }
 
@@ -65,7 +67,9 @@ fn main() {
   http_config.validate(host)
   folder = settings.path("DATA") else "data"
   with saved_state.Store = database.open(saved_state.Options { files: quota }),
-      settings.Given = settings.give(DataFolder { path: folder }) {
+      settings.Given = settings.give(DataFolder { path: folder }),
+      settings.Given = settings.give(ReadingPort.choose(port)),
+      Tickets = OpenTickets() {
     members.add_admin_from_env("ADMIN_NAME", "ADMIN_PASSWORD", database)
     state.keep_placeholder_file()
     state.remove_empty_files() catch e { Log.line("couldn't look for empty files: {e}") }

@@ -1,10 +1,16 @@
 // These tests find the routes by themselves, so they cover any that are added later.
+import net
 import server/access_test { Customer }
 import server/request_search
 import server/scenarios { TestClient, anonymous, served_routes }
-import ./scenes { add_engineer, crash, issue_key, log_in, send_dump, set_up, with_key, with_server }
+import ./scenes {
+  add_engineer, crash, issue_key, log_in, send_dump, set_up, strip_again, with_key, with_server,
+}
 
 with scenarios
+
+// The simulated network gives out this port first.
+const reading_port: net.Port = 40_001
 
 // Returns the routes that let this client past their check of the caller.
 fn routes_open_to(client: TestClient, dump_id: Str) -> List<Text> {
@@ -14,7 +20,8 @@ fn routes_open_to(client: TestClient, dump_id: Str) -> List<Text> {
   for (method, pattern) in served_routes()
       .sorted_by(route => (route.1 == "/logout", route.1[..], route.0[..])) {
     path = pattern.replace(":app", "editor").replace(":machine", "rig-1").replace(":id", dump_id)
-    if client.call(method, path, "").status() is not 401 | 403 { open.push("{method} {pattern}") }
+    caller = if pattern == "/file" { client.with_port(reading_port) } else { client }
+    if caller.call(method, path, "").status() is not 401 | 403 { open.push("{method} {pattern}") }
   }
 
   open
@@ -43,6 +50,18 @@ test "only a machine may upload, and only an engineer may do anything else" {
     expect routes_open_to(admin, id).filter(route => not for_engineer.has(route))
       == ["GET /engineers", "POST /engineers", "DELETE /engineers/:id"]
     expect not for_engineer.has("POST /apps/:app/dumps")
+  })
+}
+
+test "only the server itself can read through its second port, and the first has no such route" {
+  with_server(() => {
+    (admin, rig) = set_up()
+    expect strip_again(admin, send_dump(rig, crash())).status() == 200
+    guesser = anonymous().with_header("authorization", "Bearer {"0".repeat(64)}")
+    for client in [anonymous(), guesser, admin, rig] {
+      expect client.with_port(reading_port).get("/file").status() == 401
+      expect client.get("/file").status() == 404
+    }
   })
 }
 

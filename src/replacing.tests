@@ -147,6 +147,20 @@ test "damage at the far end of a long file gets 503, and leaves no half-written 
   })
 }
 
+test "of two dumps with the same bytes, only the damaged one gets 503" {
+  with_server(() => {
+    (admin, rig) = set_up()
+    twins = ["1.0", "2.0"].map(build => send_dump(rig, old_file(), build: build))
+    _ = admin.put("/apps/editor", auxv_rule)
+    damaged = each(0, 1)
+    damage_dump(twins[damaged].text_at("id"), each(:change_byte(130), :cut_short(130), :remove))
+    for i, twin in twins {
+      expect download(admin, twin).status() == if i == damaged { 503 } else { 409 }
+      expect strip_again(admin, twin).status() == if i == damaged { 503 } else { 200 }
+    }
+  })
+}
+
 test "a dump that's deleted as it's stripped isn't brought back" {
   with_server(() => {
     (admin, stored) = store_and_set_rule(each(old_file(), new_file()))

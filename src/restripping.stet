@@ -54,7 +54,7 @@ fn Job.run(self, caller: SignedIn<Text>) -> Dump {
   }
 
   // The store's file is the only one that's written, and it gets one stream from its first byte.
-  claim never uses files except [attachments.create, saved_state.Store, io.sync, Reader.next]
+  claim never uses files except [attachments.create, saved_state.Store, io.sync]
   claim before Reader.new(file) { file == @dump.file and Reader.new never called }
   claim Intake.start.calls.size <= 1
   claim before attachments.create { Intake.next never called and attachments.create never called }
