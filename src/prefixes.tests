@@ -1,0 +1,40 @@
+// Returns each place in the text where a prefix ends.
+fn ends_in(text: [u8], prefixes: [List<u8>]) -> List<Int> {
+  finder = Finder(prefixes)
+  var state = start, ends = List<Int>()
+  for at, byte in text {
+    state = finder.after(state, byte)
+    if finder.has_found(state) { ends.push(at + 1) }
+  }
+
+  ends
+}
+
+fn bytes_of(texts: [Str]) -> List<List<u8>> { texts.map(text => copy text.bytes) }
+
+test "a prefix is found after a false start, inside another, and where it overlaps itself" {
+  expect ends_in("TOKTOKEN=", bytes_of(["TOKEN="])) == [9]
+  expect ends_in("abcde", bytes_of(["abcde", "bcd"])) == [4, 5]
+  expect ends_in("aaaabaab", bytes_of(["aab", "aaa", "aab"])) == [3, 4, 5, 8]
+  expect ends_in("token=", bytes_of(["TOKEN="])) == [] and ends_in("TOKEN=", []) == []
+}
+
+fn letters(drawn: [Bool]) -> List<u8> {
+  drawn.map(is_a => if is_a { u8('a') } else { 255 })
+}
+
+test "it finds what trying every prefix at every place does" (
+  drawn_text: [Bool; 64],
+  drawn_prefixes: List<(Bool, List<Bool>)>,
+) {
+  text = letters(drawn_text)
+  prefixes = drawn_prefixes.map(((first, rest)) => letters([first] + copy rest.first_items(6)))
+  expect ends_in(text, prefixes) == List
+    .filled_by(text.size, at => at + 1)
+    .filter(end => prefixes.any(prefix => text[..end].ends_with(prefix)))
+}
+
+test "the most and the longest prefixes fit" {
+  prefixes = List.filled_by(200, i => List.filled(100, u8(i + 1)))
+  expect ends_in(prefixes.join([]), prefixes) == List.filled_by(200, i => 100 * (i + 1))
+}
