@@ -8,6 +8,12 @@ pub type State = u16
 
 pub const start: State = 0
 
+pub const max_size = 100
+
+const lane_count = 8
+const lane_size = 2_000
+pub const block_size = lane_count * lane_size
+
 pub type Finder {
   // For each state, the state after each byte, and whether a prefix has just ended.
   moves: List<[State; 256]>,
@@ -41,3 +47,27 @@ pub fn Finder.new(prefixes: [List<u8>]) -> Finder {
 pub fn Finder.after(self, state: State, byte: u8) -> State { @moves[state][byte] }
 
 pub fn Finder.has_found(self, state: State) -> Bool { @is_found[state] }
+
+// Returns the state after a block, or none if a prefix ends in it. A lookup has to wait for the one
+// before it, so this follows several parts of the block side by side, which is much faster.
+pub fn Finder.after_block(self, state: State, block: [u8]) -> State? {
+  require block.size == block_size
+
+  // A state depends only on the last `max_size` bytes.
+  var lanes = [start; lane_count]
+  lanes[0] = state
+  for step in lane_size - max_size..lane_size {
+    for lane in 1..lane_count {
+      lanes[lane] = @after(lanes[lane], block[(lane - 1) * lane_size + step])
+    }
+  }
+
+  for step in 0..lane_size {
+    for lane in 0..lane_count {
+      lanes[lane] = @after(lanes[lane], block[lane * lane_size + step])
+      if @has_found(lanes[lane]) { return none }
+    }
+  }
+
+  lanes[lane_count - 1]
+}

@@ -38,3 +38,17 @@ test "the most and the longest prefixes fit" {
   prefixes = List.filled_by(200, i => List.filled(100, u8(i + 1)))
   expect ends_in(prefixes.join([]), prefixes) == List.filled_by(200, i => 100 * (i + 1))
 }
+
+test "a block is passed only if no prefix ends in it, wherever the longest one lies" {
+  prefix = "<{"-".repeat(max_size - 2)}>".into_bytes()
+  finder = Finder([prefix])
+  lane = each(0..=lane_count)
+  for at in max(lane * lane_size - max_size, 0)..=lane * lane_size {
+    text = concat([".".repeat(at), prefix, ".".repeat(2 * block_size)])
+    first = finder.after_block(start, text[..block_size])
+    expect (first is none) == (at + max_size <= block_size)
+    if first is some(state) {
+      expect finder.after_block(state, text[block_size..2 * block_size]) is none
+    }
+  }
+}

@@ -42,3 +42,24 @@ pub fn dump(
 
   file + body
 }
+
+// The ticket's rule for masking one segment, the slow way.
+pub fn masked(segment: [u8], prefixes: [Text]) -> List<u8> {
+  var stored = copy segment
+  for prefix in prefixes {
+    for start in 0..segment.size {
+      if not segment[start..].starts_with(prefix) { continue }
+
+      for at in start + prefix.size..segment.size {
+        if segment[at] == 0 { break }
+        stored[at] = '*'
+      }
+    }
+  }
+
+  stored
+}
+
+pub fn count_changes(before: [u8], after: [u8]) -> Int {
+  List.filled_by(before.size, at => before[at] != after[at]).count(is_changed => is_changed)
+}
