@@ -10,7 +10,12 @@ import ./state { database, App, Name }
 pub fn add_routes(edit router: http.Router<Text>) {
   router.read("GET /apps", list)
   router.read("GET /apps/:app", show)
-  router.write("PUT /apps/:app", set_rules)
+
+  // There's room for 200 of the longest masks, even if JSON escapes every byte of them.
+  router.with(
+    http.Options { max_body: 256 << 10 },
+    group => group.write("PUT /apps/:app", set_rules),
+  )
 }
 
 data AppView is Json { name: Text, rules: List<Rule>, rules_version: Int }

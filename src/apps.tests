@@ -39,6 +39,10 @@ test "a rule that couldn't mean what its writer intended is refused" {
       `{"type":-1}`,
       `{"type":4294967296}`,
       `{"owner":"CORE","kind":6}`,
+      `{"mask":null}`,
+      `{"mask":""}`,
+      `{"mask":"TOKEN=","type":6}`,
+      "\{\"mask\":\"{"é".repeat(51)}\"\}",
     ] {
       expect admin.put("/apps/editor", "\{\"rules\":[{rule}]}").status() == 400
     }
@@ -46,6 +50,16 @@ test "a rule that couldn't mean what its writer intended is refused" {
     // Leaving the list out mustn't be taken for an empty one.
     expect admin.put("/apps/editor", `{}`).status() == 400
     expect admin.put("/apps/editor", `{"rules":null}`).status() == 400
+  })
+}
+
+test "masks count toward the 200 rules, and the longest fit even if every byte is escaped" {
+  with_server(() => {
+    admin = log_in("admin")
+    rules = List.filled(200, "\{\"mask\":\"{`\u0001`.repeat(100)}\"\}").join(",")
+    expect admin.put("/apps/editor", "\{\"rules\":[{rules},\{\"type\":6\}]}").status() == 400
+    expect admin.put("/apps/editor", "\{\"rules\":[{rules}]}").status() == 200
+    expect admin.get("/apps/editor").json_at("rules") == "[{rules}]"
   })
 }
 

@@ -31,6 +31,7 @@ pub data DumpView {
   rules_version: Int,
   notes_kept: Int,
   notes_stripped: Int,
+  bytes_masked: Int,
   size: Int,
   sha256: Text,
 }
@@ -48,6 +49,7 @@ pub fn view(app: Str, id: Str, dump: Dump) -> DumpView {
     rules_version: dump.rules_version,
     notes_kept: dump.notes_kept,
     notes_stripped: dump.notes_stripped,
+    bytes_masked: dump.bytes_masked,
     size: dump.file.blob.size,
     sha256: dump.file.sha256,
   }

@@ -1,5 +1,6 @@
 // Reads a dump from a stream and gives the stripped dump as another. Only the head and one chunk
-// are in memory at a time, and a stripped note's bytes go no further than here.
+// are in memory at a time, and a stripped note's or a masked secret's bytes go no further than
+// here.
 import error
 import ./container { BadHeader, EntryId, Head, has_usable_header, is_head_of }
 import ./incoming { Incoming, Source }
@@ -96,6 +97,8 @@ pub fn Intake.next(edit self, source: Source) -> List<u8>? {
   @given = proof_only(@given + bytes)
   bytes
 }
+
+pub fn Intake.bytes_masked(self) -> Size { @stripper.masker.bytes_masked }
 
 fn header_error(problem: BadHeader, _upload: Incoming) -> error.Error {
   proved require _upload.has_ended or _upload.received.size >= container.header_size

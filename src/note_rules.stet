@@ -1,4 +1,5 @@
-// The rules that say which of an application's notes are stripped.
+// The rules that say which of an application's notes are stripped, and what's masked in its
+// segments.
 import json { Json }
 import ./container { Note }
 
@@ -7,9 +8,15 @@ import ./container { Note }
 pub type Owner = Text
   where 1 <= it.size <= 32 and not it.has(0), "must have 1 to 32 bytes, and no NUL"
 
-// A part that's left out matches any note.
-pub data Rule { owner: Owner? = none, note_type: u32? = none }
-  where owner is not none or note_type is not none, "needs an owner, a type or both"
+// With no `*` in a prefix, masking can't make a new match.
+pub type Prefix = Text
+  where 3 <= it.size <= 100 and not it.has(0) and not it.has('*'),
+    "must have 3 to 100 bytes, and no NUL or *"
+
+// A rule with a mask matches no note. In any other, a part that's left out matches any note.
+pub data Rule { owner: Owner? = none, note_type: u32? = none, mask: Prefix? = none }
+  where (owner is not none or note_type is not none) == (mask is none),
+    "needs an owner, a type or both, or else just a mask"
 
 pub Rule is Json { note_type as "type" }
 
@@ -17,7 +24,8 @@ pub type Rules = List<Rule> where it.size <= 200, "can't have more than 200 rule
 
 pub spec fn is_forbidden(rules: [Rule], note: Note) -> Bool {
   any rule in rules {
-    (if rule.owner is some(owner) { owner.bytes == note.owner })
+    rule.mask is none
+      and (if rule.owner is some(owner) { owner.bytes == note.owner })
       and (if rule.note_type is some(note_type) { note_type == note.note_type })
   }
 }
@@ -29,7 +37,14 @@ pub fn must_strip(rules: [Rule], note: Note) -> Bool {
 }
 
 fn Rule.matches(self, note: Note) -> Bool {
+  if @mask is not none { return false }
   if @note_type is some(note_type) and note_type != note.note_type { return false }
   if @owner is some(owner) and owner.bytes != note.owner { return false }
   true
+}
+
+pub fn has_masks(rules: [Rule]) -> Bool { rules.any(rule => rule.mask is not none) }
+
+pub fn mask_prefixes(rules: [Rule]) -> List<List<u8>> {
+  rules.filter_map(rule => rule.mask.map(prefix => copy prefix.bytes))
 }

@@ -57,6 +57,7 @@ pub data Dump {
   rules_version: Int,
   notes_kept: Int,
   notes_stripped: Int,
+  bytes_masked: Int = 0,
   file: attachments.File,
 }
 
@@ -68,6 +69,9 @@ pub type State {
 
   // The key is the application and an id. Ids rise with time.
   pub readonly dumps: store.Table<(Text, Text), Dump, store.InMemory, DumpIndexes> = store.Table(),
+
+  // Counts on their way to a record, which tally.stet explains.
+  pub tallies: store.Table<Text, Size, store.Unsaved> = store.Table(),
 
   // One empty file, which `keep_placeholder_file` explains.
   placeholder: store.Table<Text, Placeholder> = store.Table(),
@@ -134,7 +138,7 @@ pub State is saved_state.Stored {
 
   fn rules(before: State, after: State, edit tx: Tx) {
     // A new table won't compile until it's listed here.
-    State { apps, machines: _, dumps, placeholder: _ } = after
+    State { apps, machines: _, dumps, tallies: _, placeholder: _ } = after
 
     versions_rise = apps.all_changes(before.apps, (_, was, now) => is_valid_edit(was, now))
     kept_versions_rise = tx.keeps_rule("new rules get a new version", versions_rise)

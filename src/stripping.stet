@@ -1,7 +1,8 @@
 // Turns an uploaded dump into the one that's stored, a chunk at a time. The stored dump has a new
-// head, and then the kept notes and the segments with nothing between them.
+// head, and then the kept notes and the masked segments with nothing between them.
 import ./container { Head, Note, Segment, is_head_of }
-import ./note_rules { Rule, is_forbidden, must_strip }
+import ./masking { Masker }
+import ./note_rules { Rule, is_forbidden, mask_prefixes, must_strip }
 import ./packing { Packer, covers, has_same_bytes, is_copied_from }
 import ./ranges { Range, none_overlap, share_a_byte }
 import ./table_check { BadEntry, first_bad_entry, is_first_bad, is_sound, ranges_in }
@@ -17,6 +18,8 @@ pub type Stripper {
   // What the stored dump begins with. The rest is what `push` returns.
   pub readonly head_bytes: List<u8>,
 
+  // The upload is masked where it lies, and then packed.
+  pub readonly masker: Masker,
   packer: Packer,
 }
   claim @head_bytes.size == @stored.size and @packer.sources == ranges_in(@kept)
@@ -84,7 +87,8 @@ pub fn Stripper.start(head: Head, rules: [Rule], max_size: Size) -> Stripper? {
   packer = Packer(kept.ranges())
   stored = moved(kept, packer.targets)
   head_bytes = container.write_head(stored.notes, stored.segments)
-  Stripper { rules: proof_only(rules), original: head, kept, stored, head_bytes, packer }
+  masker = Masker(head.segments.map(segment => segment.range), mask_prefixes(rules))
+  Stripper { rules: proof_only(rules), original: head, kept, stored, head_bytes, masker, packer }
 }
 
 fn moved(kept: Head, targets: [Range]) -> Head {
@@ -107,13 +111,15 @@ fn moved(kept: Head, targets: [Range]) -> Head {
 }
 
 // Takes the upload's next bytes, from its very first, and returns the stored dump's next bytes.
-pub fn Stripper.push(edit self, chunk: [u8]) -> List<u8> {
+pub fn Stripper.push(edit self, take chunk: List<u8>) -> List<u8> {
   claim @uploaded_file() == (old self).uploaded_file() + chunk
   claim @stored_file() == (old self).stored_file() + result
   claim @original == old @original and @kept == old @kept and @stored == old @stored
   claim @rules == old @rules
 
-  @packer.push(chunk)
+  var masked = chunk
+  @masker.push(edit masked)
+  @packer.push(masked)
 }
 
 // Call this once the upload has ended, and keep the stored dump only if it returns none.

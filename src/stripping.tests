@@ -23,6 +23,14 @@ test "a rule strips by owner, by type or by both" {
     == dump([])
 }
 
+test "a mask rule strips no note, and masks only segments" {
+  notes = [note("CORE", 1, "TOKEN=note")]
+  is_reversed = each(true, false)
+  file = dump(notes, [copy "TOKEN=abc".bytes], "TOKEN=", is_reversed)
+  expect strip(file, [Rule { mask: "TOKEN=" }], each(1, 1_000))
+    == dump(notes, [copy "TOKEN=***".bytes], "", is_reversed)
+}
+
 test "a file that ends inside a stripped note is still refused" {
   file = dump([note("CORE", 1, "status"), note("ENV", 1, "TOKEN=1")])
   expect strip(file[..file.size - 1], [Rule { owner: "ENV" }]) fails BadEntry {

@@ -11,6 +11,7 @@ import server/verbs { Verbs }
 import ./dumps
 import ./intake { Intake }
 import ./state { database, sync_unfinished_marks, App, Dump, Label, Name, State }
+import ./tally { Tally }
 
 const max_upload_size = 4 << 30
 
@@ -77,6 +78,7 @@ fn upload(caller: SignedIn<Text>, edit out: http.Stream, request: Request, app: 
 
   // The file is synced before its row is saved, and is deleted if the row never is.
   var is_new_file = true
+  tally = Tally(current.rules)
   response = attachments.create(
     rules.caller(caller),
     app,
@@ -98,11 +100,14 @@ fn upload(caller: SignedIn<Text>, edit out: http.Stream, request: Request, app: 
       }
 
       if replace(edit is_new_file, false) { sync_unfinished_marks() }
-      next_for_store(app, current, edit intake, edit form, edit out, request)
+      chunk = next_for_store(app, current, edit intake, edit form, edit out, request)
+      if chunk is none { tally.post(intake.bytes_masked()) }
+      chunk
     },
     database,
     (state, tx, file) => {
       rules_version = current.rules_version
+      bytes_masked = tally.collect(edit state)
       add_dump(edit state, edit tx, app, current, Dump {
         build,
         signature,
@@ -111,6 +116,7 @@ fn upload(caller: SignedIn<Text>, edit out: http.Stream, request: Request, app: 
         rules_version,
         notes_kept,
         notes_stripped,
+        bytes_masked,
         file,
       })
     },

@@ -1,0 +1,114 @@
+// The ticket's cases for mask rules, through the whole server.
+import codec
+import sha256
+import server/scenarios {
+  Reply, TestClient, count_files_containing, count_writes_containing, write_bytes,
+}
+import ./samples { dump, note }
+import ./scenes { download, issue_key, log_in, raw_upload, send_dump, with_key, with_server }
+
+with scenarios
+
+fn set_rules(admin: TestClient, rules: Str, app: Str = "editor") -> Reply {
+  admin.put("/apps/{app}", "\{\"rules\":[{rules}]\}")
+}
+
+const first_rules = `{"owner":"ENV"},{"mask":"TOKEN="}`
+
+fn set_up_masking() -> (TestClient, TestClient) {
+  admin = log_in("admin")
+  expect set_rules(admin, first_rules).json_at("rules") == "[{first_rules}]"
+  (admin, with_key("rig-1", issue_key(admin, "rig-1")))
+}
+
+fn sent_a(token: Str = "abc") -> List<u8> {
+  notes = [note("CORE", 1, "TOKEN=note"), note("ENV", 1, "TOKEN=abc")]
+  dump(notes, ["LANG=C\0CI_TOKEN={token}\0PW=xy\0".into_bytes()])
+}
+
+fn stored_a(token: Str, password: Str) -> List<u8> {
+  dump([note("CORE", 1, "TOKEN=note")], ["LANG=C\0CI_TOKEN={token}\0PW={password}\0".into_bytes()])
+}
+
+// Its third segment is at 8196, where the second ends.
+fn dump_b(first: Str) -> List<u8> {
+  var file = dump([], [first, "fTOK", "EN=g"].map(text => copy text.bytes))
+  file.store_le64(72, 8196)
+  file
+}
+
+fn sent_b() -> List<u8> { dump_b("TOKEN=a TOKEN=b\0token=c\0TOKEN=\0TOKEN=d*e") }
+
+fn stored_b() -> List<u8> { dump_b("TOKEN=*********\0token=c\0TOKEN=\0TOKEN=***") }
+
+fn dump_c(letter: Str) -> List<u8> {
+  dump([], ["TOKEN={letter.repeat(3_145_728)}\0end".into_bytes()])
+}
+
+// Returns a record's version, size, notes kept, notes stripped and bytes masked.
+fn numbers_in(record: Reply) -> List<Int> {
+  ["rules_version", "size", "notes_kept", "notes_stripped", "bytes_masked"].map(
+    name => record.int_at(name)
+  )
+}
+
+fn downloads_as(admin: TestClient, record: Reply, file: [u8]) -> Bool {
+  download(admin, record).bytes() == file
+    and record.text_at("sha256") == codec.hex(sha256.sha256(file))
+}
+
+test "an upload's secret is masked, and one that differs only there is a repeat" {
+  with_server(() => {
+    (admin, rig) = set_up_masking()
+    a = send_dump(rig, sent_a())
+    expect a.status() == 201 and numbers_in(a) == [1, 136, 1, 1, 3]
+    expect downloads_as(admin, a, stored_a("***", "xy"))
+    expect count_files_containing("TOKEN=abc") == 0 and count_writes_containing("TOKEN=abc") == 0
+
+    // A repeat leaves the count as it was, even if it had fewer bytes to change.
+    for token in ["xyz", "*y*"] {
+      repeat = send_dump(rig, sent_a(token))
+      expect repeat.status() == 200 and repeat.body == a.body
+    }
+  })
+}
+
+test "each segment is masked by itself, and a byte that was already a star isn't counted" {
+  with_server(() => {
+    (admin, rig) = set_up_masking()
+    b = send_dump(rig, sent_b())
+    expect b.status() == 201 and b.int_at("bytes_masked") == 11
+    expect downloads_as(admin, b, stored_b())
+  })
+}
+
+test "a long secret is masked, though the upload pauses inside its prefix" {
+  with_server(() => {
+    (admin, rig) = set_up_masking()
+    request = raw_upload(rig, dump_c("x"))
+    pause = request.find_bytes("EN=") else panic("the request has the prefix")
+    _ = write_bytes("rig", request[..pause], 1s)
+    expect write_bytes("rig", request[pause..], 5s).bytes().starts_with("HTTP/1.1 201")
+
+    c = admin.get("/apps/editor/dumps/{admin.get("/apps/editor/dumps").text_at("dumps.0.id")}")
+    expect c.int_at("bytes_masked") == 3_145_728 and downloads_as(admin, c, dump_c("*"))
+  })
+}
+
+test "a mask that's too short or long, or has a star, a NUL or an owner, is refused" {
+  with_server(() => {
+    (admin, _) = set_up_masking()
+    for rule in [
+      `{"mask":"P="}`,
+      `{"mask":"A*B="}`,
+      `{"mask":"AB\u0000"}`,
+      `{"mask":"TOKEN=","owner":"ENV"}`,
+      "\{\"mask\":\"{"a".repeat(101)}\"\}",
+    ] {
+      expect set_rules(admin, rule).status() == 400
+    }
+
+    expect admin.get("/apps/editor").int_at("rules_version") == 1
+    expect set_rules(admin, "\{\"mask\":\"{"a".repeat(100)}\"\}", "shell").status() == 200
+  })
+}
