@@ -98,7 +98,20 @@ pub fn Intake.next(edit self, source: Source) -> List<u8>? {
   bytes
 }
 
+pub fn Intake.notes_lost(self) -> Size { @stripper.original.notes.size - @stripper.kept.notes.size }
+
 pub fn Intake.bytes_masked(self) -> Size { @stripper.masker.bytes_masked }
+
+// Returns whether stripping a stored dump would take a note from it, or change a byte of it. If it
+// wouldn't, all of the dump has been read.
+pub fn would_change(rules: [Rule], size: Size, source: Source) -> Bool {
+  var intake = Intake.start(rules, size, source)
+  while intake.notes_lost() == 0 and intake.bytes_masked() == 0 {
+    if intake.next(source) is none { return false }
+  }
+
+  true
+}
 
 fn header_error(problem: BadHeader, _upload: Incoming) -> error.Error {
   proved require _upload.has_ended or _upload.received.size >= container.header_size

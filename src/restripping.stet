@@ -7,10 +7,11 @@ import server/rules
 import server/saved_state
 import server/verbs { Verbs }
 import ./dumps { DumpView }
-import ./intake { Intake }
+import ./intake { Intake, would_change }
 import ./note_rules { is_forbidden }
 import ./state { database, sync_unfinished_marks, App, Dump, Name, State }
 import ./stored_file { Reader }
+import ./tally { Tally }
 
 pub fn add_routes(edit router: http.Router<Text>) {
   // With a time limit, `cpu` is for each stretch of work. With none, it would be for the whole.
@@ -21,7 +22,8 @@ pub fn add_routes(edit router: http.Router<Text>) {
 // A dump and its application's rules, as they were when the request began.
 data Job { app: Text, id: Text, dump: Dump, stripped_by: App }
 
-data NewFile { file: File, notes_lost: Int } where notes_lost > 0
+data NewFile { file: File, notes_lost: Size, bytes_masked: Size }
+  where notes_lost > 0 or bytes_masked > 0
 
 fn strip(caller: SignedIn<Text>, app: Name, id: Str) -> DumpView {
   (dump, stripped_by) = dumps.find_with_rules(database.state(), app, id)
@@ -39,17 +41,39 @@ fn strip(caller: SignedIn<Text>, app: Name, id: Str) -> DumpView {
 }
 
 fn Job.run(self, caller: SignedIn<Text>) -> Dump {
+  // A dump keeps its file only if the job's rules would change nothing in it.
+  claim before Job.save(_, _, new_file) { new_file is not none or Job.is_needed returned false }
+  claim never uses files except [Job.rewrite, saved_state.Store]
+
+  if @is_needed() { return @rewrite(caller) }
+  database.change(rules.caller(caller), (state, _) => @save(edit state, none))
+}
+
+// A dump with nothing to lose is still read to its end, so damage to it is found.
+fn Job.is_needed(self) -> Bool {
+  claim before Reader.new(file) { file == @dump.file and Reader.new never called }
+  claim if succeeds {
+    last would_change(used, _, _) returned answer
+      and used == @stripped_by.rules
+      and answer == result
+  }
+
+  var old_file = Reader(@dump.file)
+  would_change(@stripped_by.rules, @dump.file.blob.size, () => @read(edit old_file))
+}
+
+fn Job.rewrite(self, caller: SignedIn<Text>) -> Dump {
   // A dump is changed only once the whole of its file has been stripped by the job's rules.
   claim before Job.save {
     any Intake.next(stream) returned none { stream.has_stripped_by(@stripped_by.rules) }
   }
 
-  // It keeps its file only if they name none of its notes.
+  // Its record loses just the notes that they name.
   claim before Job.save(_, _, new_file) {
     any Intake.start returned stream {
       notes = stream.stripper.original.notes
       kept = notes.filter(note => not is_forbidden(@stripped_by.rules, note))
-      notes.size - kept.size == (new_file?.notes_lost else 0)
+      notes.size - kept.size == new_file?.notes_lost
     }
   }
 
@@ -61,15 +85,10 @@ fn Job.run(self, caller: SignedIn<Text>) -> Dump {
 
   var old_file = Reader(@dump.file)
   var intake = Intake.start(@stripped_by.rules, @dump.file.blob.size, () => @read(edit old_file))
-  notes_lost = intake.stripper.original.notes.size - intake.stripper.kept.notes.size
-
-  // Such a dump keeps its file, which is still read to its end, in case it's damaged.
-  if notes_lost == 0 {
-    while intake.next(() => @read(edit old_file)) is not none {}
-    return database.change(rules.caller(caller), (state, _) => @save(edit state, none))
-  }
+  notes_lost = intake.notes_lost()
 
   var is_new_file = true
+  tally = Tally(@stripped_by.rules)
   attachments.create(
     rules.caller(caller),
     @app,
@@ -81,10 +100,15 @@ fn Job.run(self, caller: SignedIn<Text>) -> Dump {
       claim if succeeds { last Intake.next returned next and next == result }
 
       if replace(edit is_new_file, false) { sync_unfinished_marks() }
-      intake.next(() => @read(edit old_file))
+      chunk = intake.next(() => @read(edit old_file))
+      if chunk is none { tally.post(intake.bytes_masked()) }
+      chunk
     },
     database,
-    (state, _, file) => @save(edit state, NewFile { file, notes_lost }),
+    (state, _, file) => {
+      bytes_masked = tally.collect(edit state)
+      @save(edit state, NewFile { file, notes_lost, bytes_masked })
+    },
   )
 }
 
@@ -128,6 +152,7 @@ fn Job.save(self, edit state: State, new_file: NewFile?) -> Dump {
     dump.file = new.file
     dump.notes_kept -= new.notes_lost
     dump.notes_stripped += new.notes_lost
+    dump.bytes_masked += new.bytes_masked
   }
 
   state.replace_dump(@app, @id, dump)

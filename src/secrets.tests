@@ -5,7 +5,9 @@ import server/scenarios {
   Reply, TestClient, count_files_containing, count_writes_containing, write_bytes,
 }
 import ./samples { dump, note }
-import ./scenes { download, issue_key, log_in, raw_upload, send_dump, with_key, with_server }
+import ./scenes {
+  download, issue_key, log_in, raw_upload, send_dump, strip_again, with_key, with_server,
+}
 
 with scenarios
 
@@ -110,5 +112,34 @@ test "a mask that's too short or long, or has a star, a NUL or an owner, is refu
 
     expect admin.get("/apps/editor").int_at("rules_version") == 1
     expect set_rules(admin, "\{\"mask\":\"{"a".repeat(100)}\"\}", "shell").status() == 200
+  })
+}
+
+const more_rules = `{"owner":"ENV"},{"mask":"TOKEN="},{"mask":"PW="}`
+
+test "stripping again masks what a new rule covers, and removing the rule brings nothing back" {
+  with_server(() => {
+    (admin, rig) = set_up_masking()
+    (a, b) = (send_dump(rig, sent_a()), send_dump(rig, sent_b()))
+    for rules in [more_rules, first_rules, more_rules] { _ = set_rules(admin, rules) }
+
+    stripped = strip_again(admin, a)
+    expect stripped.status() == 200 and stripped.text_at("id") == a.text_at("id")
+    expect numbers_in(stripped) == [4, 136, 1, 1, 5]
+    expect downloads_as(admin, stripped, stored_a("***", "**"))
+    expect count_files_containing("PW=xy") == 0
+    for again in [strip_again(admin, a), send_dump(rig, sent_a())] {
+      expect again.status() == 200 and again.body == stripped.body
+    }
+
+    // A dump with nothing to mask keeps its very file, and no copy of it is made.
+    (tag, writes) = (download(admin, b).header("etag"), count_writes_containing("token=c"))
+    expect strip_again(admin, b).body == b.body.replace(`"rules_version":1`, `"rules_version":4`)
+    expect download(admin, b).header("etag") == tag and count_writes_containing("token=c") == writes
+
+    expect set_rules(admin, `{"owner":"ENV"}`).int_at("rules_version") == 5
+    expect downloads_as(admin, stripped, stored_a("***", "**"))
+    unmasked = send_dump(rig, sent_a())
+    expect unmasked.status() == 201 and unmasked.int_at("bytes_masked") == 0
   })
 }

@@ -153,9 +153,10 @@ pub State is saved_state.Stored {
       tx.keeps_rule("a dump is saved only under the rules that stripped it", is_current)
     proved require kept_is_current
 
-    // This can't see a file's notes. The claims of `replace_dump`'s callers say which ones go.
+    // This can't see into a file. The claims of `replace_dump`'s callers say what goes.
     only_loses = dumps.all_changes(before.dumps, (_, was, now) => is_valid_dump_edit(was, now))
-    kept_only_loses = tx.keeps_rule("a stored dump changes only by losing notes", only_loses)
+    kept_only_loses =
+      tx.keeps_rule("a stored dump changes only by losing notes or being masked", only_loses)
     proved require kept_only_loses
   }
 }
@@ -175,5 +176,9 @@ fn is_valid_dump_edit(was: Dump?, now: Dump?) -> Bool {
     and later.machine == earlier.machine
     and later.received_at == earlier.received_at
     and i128(later.notes_stripped) - i128(earlier.notes_stripped) == notes_lost
-    and (notes_lost > 0 or (notes_lost == 0 and later.file.sha256 == earlier.file.sha256))
+    and notes_lost >= 0
+    and later.bytes_masked >= earlier.bytes_masked
+    and (notes_lost > 0
+      or later.bytes_masked > earlier.bytes_masked
+      or later.file.sha256 == earlier.file.sha256)
 }

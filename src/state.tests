@@ -31,6 +31,7 @@ fn dump_under(rules_version: Int) -> Dump {
     rules_version,
     notes_kept: 2,
     notes_stripped: 1,
+    bytes_masked: 3,
     file: attachments.fake_file(),
   }
 }
@@ -52,13 +53,23 @@ fn allows_dump_edit(make_edit: fn(edit Dump)) -> Bool {
   is_allowed_from(before, state => state.replace_dump("editor", "a", dump))
 }
 
-test "a stored dump changes only by losing notes" {
+test "a stored dump changes only by losing notes or being masked" {
   expect allows_dump_edit(_ => {})
   smaller = attachments.fake_file("fewer notes")
   expect allows_dump_edit(it => it = Dump { ..it, notes_kept: 1, notes_stripped: 2, file: smaller })
   expect not allows_dump_edit(it => it = Dump { ..it, notes_kept: 1, file: smaller })
   expect not allows_dump_edit(it => it = Dump { ..it, notes_kept: 3, notes_stripped: 0 })
   expect not allows_dump_edit(dump => dump.file = attachments.fake_file("other bytes"))
+  masked = attachments.fake_file("TOKEN=***")
+  expect allows_dump_edit(it => it = Dump { ..it, bytes_masked: 4, file: masked })
+  expect not allows_dump_edit(dump => dump.bytes_masked -= 1)
+  expect not allows_dump_edit(it => it = Dump {
+    ..it,
+    notes_kept: 3,
+    notes_stripped: 0,
+    bytes_masked: 4,
+  })
+
   expect not allows_dump_edit(dump => dump.build = "2.0")
   expect not allows_dump_edit(dump => dump.signature = "SIGBUS")
   expect not allows_dump_edit(dump => dump.machine = "rig-2")

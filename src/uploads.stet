@@ -74,7 +74,7 @@ fn upload(caller: SignedIn<Text>, edit out: http.Stream, request: Request, app: 
     () => form.next_chunk(() => out.next_chunk(request)),
   )
   notes_kept = intake.stripper.kept.notes.size
-  notes_stripped = intake.stripper.original.notes.size - notes_kept
+  notes_stripped = intake.notes_lost()
 
   // The file is synced before its row is saved, and is deleted if the row never is.
   var is_new_file = true
