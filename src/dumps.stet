@@ -5,10 +5,11 @@ import server/attachments
 import server/http { Request, Response, SignedIn }
 import server/saved_state
 import server/verbs { Verbs }
-import ./note_rules { is_forbidden, must_strip }
+import ./intake { would_change }
+import ./note_rules { has_masks, is_forbidden, must_strip }
 import ./paging { PageSize }
 import ./state { database, App, Dump, Label, Name, State }
-import ./stored_file
+import ./stored_file { Reader }
 
 pub fn add_routes(edit router: http.Router<Text>) {
   router.read("GET /apps/:app/dumps", list)
@@ -16,6 +17,7 @@ pub fn add_routes(edit router: http.Router<Text>) {
   router.write("DELETE /apps/:app/dumps/:id", delete)
 
   // A download may have to compare a full table of notes with the most rules, as an upload does.
+  // A search for secrets takes longer, but the count starts again at each read of the file.
   router.with(http.Options { cpu: 5s }, group => {
     group.stream("GET /apps/:app/dumps/:id/file", send_file)
   })
@@ -97,15 +99,29 @@ pub fn find_with_rules(state: State, app: Str, id: Str) -> (Dump, App) {
 }
 
 fn needs_stripping(dump: Dump, current: App) -> Bool {
-  // A dump was stripped by the rules of its version. Under any others, its own table decides.
+  // A dump was stripped by the rules of its version. Under any others, its own file decides.
   claim if dump.rules_version == current.rules_version { succeeds and not result }
-  claim if succeeds and dump.rules_version != current.rules_version {
+  claim if succeeds and dump.rules_version != current.rules_version and has_masks(current.rules) {
+    last would_change(used, _, _) returned answer and used == current.rules and answer == result
+  }
+
+  claim before Reader.new(file) { file == dump.file and Reader.new never called }
+
+  // With no mask, its table is enough.
+  claim if succeeds
+      and dump.rules_version != current.rules_version
+      and not has_masks(current.rules) {
     any stored_file.read_head(file) returned head {
       file == dump.file and result == any note in head.notes { is_forbidden(current.rules, note) }
     }
   }
 
   if dump.rules_version == current.rules_version { return false }
+  if has_masks(current.rules) {
+    var stored = Reader(dump.file)
+    return would_change(current.rules, dump.file.blob.size, () => stored.next())
+  }
+
   stored_file.read_head(dump.file).notes.any(note => must_strip(current.rules, note))
 }
 
@@ -142,7 +158,10 @@ fn send_unless_held_back(
   }
 
   if needs_stripping(dump, current) {
-    fail error.conflict("this dump has a note that a rule names", code: "needs_stripping")
+    fail error.conflict(
+      "this dump has something that a rule would strip or mask",
+      code: "needs_stripping",
+    )
   }
 
   attachments.send(

@@ -2,11 +2,12 @@
 import codec
 import sha256
 import server/scenarios {
-  Reply, TestClient, count_files_containing, count_writes_containing, write_bytes,
+  Reply, TestClient, count_files_containing, count_writes_containing, start, write_bytes,
 }
 import ./samples { dump, note }
 import ./scenes {
-  download, issue_key, log_in, raw_upload, send_dump, strip_again, with_key, with_server,
+  damage_dump, download, issue_key, log_in, raw_upload, send_dump, strip_again, with_key,
+  with_server,
 }
 
 with scenarios
@@ -116,6 +117,46 @@ test "a mask that's too short or long, or has a star, a NUL or an owner, is refu
 }
 
 const more_rules = `{"owner":"ENV"},{"mask":"TOKEN="},{"mask":"PW="}`
+
+fn is_held_back(reply: Reply) -> Bool {
+  reply.status() == 409 and reply.text_at("error") == "needs_stripping"
+}
+
+test "a mask holds back just the dumps that it would change, and only while it stands" {
+  with_server(() => {
+    (admin, rig) = set_up_masking()
+    (a, b, c) = (send_dump(rig, sent_a()), send_dump(rig, sent_b()), send_dump(rig, dump_c("x")))
+    resumer = admin
+      .with_header("range", "bytes=130-")
+      .with_header("if-range", download(admin, a).header("etag"))
+
+    expect set_rules(admin, more_rules).int_at("rules_version") == 2
+    expect is_held_back(download(admin, a)) and is_held_back(download(resumer, a))
+    expect downloads_as(admin, b, stored_b()) and downloads_as(admin, c, dump_c("*"))
+
+    expect set_rules(admin, first_rules).int_at("rules_version") == 3
+    expect downloads_as(admin, a, stored_a("***", "xy")) and download(resumer, a).status() == 206
+
+    expect set_rules(admin, more_rules).int_at("rules_version") == 4
+    expect is_held_back(download(admin, a))
+    start([])
+    expect is_held_back(download(admin, a))
+  })
+}
+
+test "a search reaches the far end of a long dump, and damage on the way gets 503" {
+  with_server(() => {
+    (admin, rig) = set_up_masking()
+    file = dump([], ["{".".repeat(3 << 20)}PW=x".into_bytes()])
+    stored = send_dump(rig, file)
+    _ = set_rules(admin, more_rules)
+    expect is_held_back(download(admin, stored))
+
+    // The last of these hides the prefix.
+    damage_dump(stored.text_at("id"), :change_byte(each(0, 2 << 20, file.size - 2)))
+    expect download(admin, stored).status() == 503 and strip_again(admin, stored).status() == 503
+  })
+}
 
 test "stripping again masks what a new rule covers, and removing the rule brings nothing back" {
   with_server(() => {

@@ -48,9 +48,13 @@ def send(method, path, token=None, body=None):
     return response
 
 
+def log_in():
+    return json.load(send("POST", "/login", body={"name": "admin", "password": PASSWORD}))["token"]
+
+
 def set_up(rules):
     """Adds the application "editor", and returns an engineer's token and a machine's key."""
-    token = json.load(send("POST", "/login", body={"name": "admin", "password": PASSWORD}))["token"]
+    token = log_in()
     send("PUT", "/apps/editor", token, {"rules": rules})
     return token, json.load(send("POST", "/machines/rig/keys", token, {"password": PASSWORD}))["key"]
 

@@ -1,0 +1,32 @@
+#!/usr/bin/env python3
+"""A dump that was stored before there were mask rules can be downloaded, held back and masked.
+
+before_masks.tar.xz is a data folder that the last build without them wrote. It has one dump, which
+was uploaded under the rule {"owner": "ENV"}.
+"""
+import json
+import pathlib
+import tarfile
+
+from dump_format import dump
+from harness import download, is_held_back, is_on_disk, log_in, send, server, strip_again, wait_until
+
+
+def file_with(token):
+    return dump([(b"CORE", 1, b"TOKEN=note")], [(4096, b"LANG=C\0CI_TOKEN=%s\0PW=xy\0" % token)])
+
+
+with tarfile.open(pathlib.Path(__file__).with_name("before_masks.tar.xz")) as archive:
+    archive.extractall()
+
+with server():
+    token = log_in()
+    [record] = json.load(send("GET", "/apps/editor/dumps", token))["dumps"]
+    assert record["bytes_masked"] == 0, record
+    assert download(token, record).read() == file_with(b"abc")
+
+    send("PUT", "/apps/editor", token, {"rules": [{"owner": "ENV"}, {"mask": "TOKEN="}]})
+    assert is_held_back(token, record)
+    assert strip_again(token, record)["bytes_masked"] == 3
+    assert download(token, record).read() == file_with(b"***")
+    wait_until(lambda: not is_on_disk(b"TOKEN=abc"), "the old file is still there")
