@@ -3,18 +3,19 @@
 import codec
 import sha256
 import server/scenarios { Reply, TestClient, start }
-import ./samples { SampleNote, dump, note }
+import ./samples { SampleNote, count_changes, dump, masked, note }
 import ./scenes { Damage, damage_dump, send_dump, set_up, with_server }
 
 with scenarios
 
-// Which of four notes a dump has, or which of four rules an application has.
+// Which of four notes a dump has, or which of four rules or masks an application has.
 type Choice = [Bool; 4]
 
 // A u8 picks one of the stored dumps.
 type Step =
   | set_rules(Choice)
-  | upload(Choice)
+  | set_masks(Choice)
+  | upload(Choice, Bool)
   | resend(u8)
   | strip(u8)
   | strip_all
@@ -43,27 +44,35 @@ fn is_named_by(rules: Choice, it: SampleNote) -> Bool {
     or (rules[3] and it.owner == "CORE" and it.note_type == 6)
 }
 
-fn file_with(notes: [SampleNote], gap: Str = "") -> List<u8> {
-  dump(notes, [copy "the stack".bytes], gap, is_reversed: true)
+// One of these is inside another, one follows another's secret, and one is only in a note.
+const all_masks: List<Text> = ["CI_TOKEN=", "TOK", "PW=", "reg"]
+
+fn memory_with(token: Str) -> List<u8> { "CI_TOKEN={token} PW=c\0the stack\0PW=d".into_bytes() }
+
+data Contents { notes: List<SampleNote>, memory: List<u8> }
+
+fn Contents.file(self, gap: Str = "") -> List<u8> {
+  dump(@notes, [@memory], gap, is_reversed: true)
 }
 
 data Stored {
   id: Text,
   received_at: Text,
   rules_version: Int,
-  sent: List<SampleNote>,
-  notes: List<SampleNote>,
+  sent: Contents,
+  now: Contents,
   is_damaged: Bool = false,
 }
 
 fn Stored.path(self) -> Text { "/apps/editor/dumps/{@id}" }
 
 fn Stored.check_record(self, reply: Reply, at: Str = "") {
-  file = file_with(@notes)
+  file = @now.file()
   expect reply.text_at("{at}id") == @id and reply.text_at("{at}received_at") == @received_at
   expect reply.int_at("{at}rules_version") == @rules_version
-  expect reply.int_at("{at}notes_kept") == @notes.size
-  expect reply.int_at("{at}notes_stripped") == @sent.size - @notes.size
+  expect reply.int_at("{at}notes_kept") == @now.notes.size
+  expect reply.int_at("{at}notes_stripped") == @sent.notes.size - @now.notes.size
+  expect reply.int_at("{at}bytes_masked") == count_changes(@sent.memory, @now.memory)
   expect reply.int_at("{at}size") == file.size
   expect reply.text_at("{at}sha256") == codec.hex(sha256.sha256(file))
 }
@@ -73,12 +82,16 @@ data Model {
   admin: TestClient,
   rig: TestClient,
   rules: Choice = [true, false, false, false],
+  masks: Choice = [false; 4],
   rules_version: Int = 1,
   dumps: List<Stored> = [],
 }
 
-fn Model.kept(self, notes: [SampleNote]) -> List<SampleNote> {
-  notes.filter(it => not is_named_by(@rules, it))
+fn Model.stripped(self, contents: Contents) -> Contents {
+  Contents {
+    notes: contents.notes.filter(it => not is_named_by(@rules, it)),
+    memory: masked(contents.memory, chosen(@masks, all_masks)),
+  }
 }
 
 fn Model.pick(self, number: u8) -> Size? {
@@ -87,13 +100,12 @@ fn Model.pick(self, number: u8) -> Size? {
 
 fn Model.take_step(edit self, step: Step) {
   match step {
-    :set_rules(choice) => {
-      rules = chosen(choice, all_rules).join(",")
-      expect @admin.put("/apps/editor", "\{\"rules\":[{rules}]\}").status() == 200
-      if choice != @rules { @rules_version += 1 }
-      @rules = choice
-    }
-    :upload(choice) => @upload(chosen(choice, all_notes()))
+    :set_rules(choice) => @set_rules(choice, @masks)
+    :set_masks(choice) => @set_rules(@rules, choice)
+    :upload(choice, has_star) => @upload(Contents {
+      notes: chosen(choice, all_notes()),
+      memory: memory_with(if has_star { "a*" } else { "ab" }),
+    })
     :resend(number) => @upload(@dumps[@pick(number) else return].sent)
     :strip(number) => @strip(@pick(number) else return)
     :strip_all => for index in 0..@dumps.size { @strip(index) }
@@ -106,17 +118,25 @@ fn Model.take_step(edit self, step: Step) {
   }
 }
 
-fn Model.upload(edit self, sent: [SampleNote]) {
-  reply = send_dump(@rig, file_with(sent, gap: "--"))
-  notes = @kept(sent)
-  if @dumps.find_where(stored => stored.notes == notes) is some(first) {
+fn Model.set_rules(edit self, rules: Choice, masks: Choice) {
+  mask_rules = chosen(masks, all_masks).map(mask => "\{\"mask\":\"{mask}\"\}")
+  listed = (mask_rules + chosen(rules, all_rules)).join(",")
+  expect @admin.put("/apps/editor", "\{\"rules\":[{listed}]\}").status() == 200
+  if (rules, masks) != (@rules, @masks) { @rules_version += 1 }
+  (@rules, @masks) = (rules, masks)
+}
+
+fn Model.upload(edit self, sent: Contents) {
+  reply = send_dump(@rig, sent.file(gap: "--"))
+  now = @stripped(sent)
+  if @dumps.find_where(stored => stored.now == now) is some(first) {
     @dumps[first] = Stored { ..@dumps[first], rules_version: @rules_version, is_damaged: false }
     expect reply.status() == 200
     @dumps[first].check_record(reply)
   } else {
     expect reply.status() == 201
     (id, received_at) = (reply.text_at("id"), reply.text_at("received_at"))
-    @dumps.push(Stored { id, received_at, rules_version: @rules_version, sent, notes })
+    @dumps.push(Stored { id, received_at, rules_version: @rules_version, sent, now })
   }
 }
 
@@ -126,7 +146,7 @@ fn Model.strip(edit self, index: Size) {
   expect reply.status() == if stored.is_damaged { 503 } else { 200 }
   if stored.is_damaged { return }
 
-  @dumps[index] = Stored { ..stored, rules_version: @rules_version, notes: @kept(stored.notes) }
+  @dumps[index] = Stored { ..stored, rules_version: @rules_version, now: @stripped(stored.now) }
   @dumps[index].check_record(reply)
 }
 
@@ -140,13 +160,13 @@ fn Model.check_download(self, stored: Stored, edit tags: Map<Text, Text>) {
 
   if stored.is_damaged {
     expect whole.status() == 503 and resumed.status() == 503
-  } else if @kept(stored.notes) != stored.notes {
+  } else if @stripped(stored.now) != stored.now {
     for reply in [whole, resumed] {
       expect reply.status() == 409 and reply.text_at("error") == "needs_stripping"
     }
   } else {
-    expect whole.status() == 200 and whole.bytes() == file_with(stored.notes)
-    expect resumed.status() == 206 and resumed.bytes() == file_with(stored.notes)[20..]
+    expect whole.status() == 200 and whole.bytes() == stored.now.file()
+    expect resumed.status() == 206 and resumed.bytes() == stored.now.file()[20..]
   }
 }
 
