@@ -4,8 +4,8 @@
 import error
 import ./container { BadHeader, EntryId, Head, has_usable_header, is_head_of }
 import ./incoming { Incoming, Source }
-import ./note_rules { Rule }
-import ./stripping { Stripper, is_stripped }
+import ./note_rules { Rule, is_forbidden }
+import ./stripping { Stripper, has_nothing_to_mask, is_stripped }
 import ./table_check { BadEntry, first_bad_entry, is_first_bad }
 
 pub type Intake {
@@ -26,6 +26,12 @@ pub type Intake {
 pub spec fn Intake.has_stripped_by(self, rules: [Rule]) -> Bool {
   @upload.has_ended
     and is_stripped(@given, @stripper.stored, @upload.received, @stripper.original, rules)
+}
+
+// Whether the rules name none of the upload's notes, and would change no byte of it that has come.
+spec fn Intake.is_clean_so_far(self, rules: [Rule]) -> Bool {
+  (every note in @stripper.original.notes { not is_forbidden(rules, note) })
+    and has_nothing_to_mask(@upload.received, @stripper.original, rules)
 }
 
 // `source` has to fail rather than give more than `max_size` bytes.
@@ -67,7 +73,7 @@ pub fn Intake.start(rules: [Rule], max_size: Size, source: Source) -> Intake {
 
 // Returns the stripped dump's next bytes, or none at its end. It reads on past what isn't kept.
 pub fn Intake.next(edit self, source: Source) -> List<u8>? {
-  claim @stripper.rules == old @stripper.rules
+  claim @stripper.rules == old @stripper.rules and @stripper.original == old @stripper.original
   claim if succeeds {
     @given == if result is some(bytes) { old @given + bytes } else { old @given }
   }
@@ -98,19 +104,41 @@ pub fn Intake.next(edit self, source: Source) -> List<u8>? {
   bytes
 }
 
-pub fn Intake.notes_lost(self) -> Size { @stripper.original.notes.size - @stripper.kept.notes.size }
+pub fn Intake.notes_lost(self) -> Size {
+  claim (result == 0)
+    == every note in @stripper.original.notes { not is_forbidden(@stripper.rules, note) }
 
-pub fn Intake.bytes_masked(self) -> Size { @stripper.masker.bytes_masked }
+  @stripper.original.notes.size - @stripper.kept.notes.size
+}
+
+pub fn Intake.bytes_masked(self) -> Size { @stripper.bytes_masked() }
 
 // Returns whether stripping a stored dump would take a note from it, or change a byte of it. If it
 // wouldn't, all of the dump has been read.
 pub fn would_change(rules: [Rule], size: Size, source: Source) -> Bool {
-  var intake = Intake.start(rules, size, source)
-  while intake.notes_lost() == 0 and intake.bytes_masked() == 0 {
-    if intake.next(source) is none { return false }
+  claim Intake.start.calls.size <= 1
+  claim if succeeds and not result {
+    any Intake.next(stream) returned none {
+      stream.upload.has_ended and stream.is_clean_so_far(rules)
+    }
   }
 
-  true
+  claim if succeeds and result {
+    (any Intake.start returned stream { not stream.is_clean_so_far(rules) })
+      or any Intake.next(stream) returned _ { not stream.is_clean_so_far(rules) }
+  }
+
+  var intake = Intake.start(rules, size, source)
+  if intake.notes_lost() > 0 or intake.bytes_masked() > 0 { return true }
+
+  loop {
+    invariant intake.stripper.rules == rules
+    invariant every note in intake.stripper.original.notes { not is_forbidden(rules, note) }
+
+    chunk = intake.next(source)
+    if intake.bytes_masked() > 0 { return true }
+    if chunk is none { return false }
+  }
 }
 
 fn header_error(problem: BadHeader, _upload: Incoming) -> error.Error {

@@ -1,4 +1,4 @@
-import ./samples { count_changes, masked }
+import ./samples { masked }
 
 fn mask_file(file: [u8], segments: [Range], wanted: [Text], chunk_size: Int) -> List<u8> {
   var masker = Masker(segments, wanted.map(prefix => copy prefix.bytes)), stored = List<u8>()
@@ -8,7 +8,7 @@ fn mask_file(file: [u8], segments: [Range], wanted: [Text], chunk_size: Int) -> 
     stored.append(bytes)
   }
 
-  expect masker.bytes_masked == count_changes(file, stored)
+  expect masker.bytes_masked == samples.count_changes(file, stored)
   stored
 }
 

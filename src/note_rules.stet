@@ -2,6 +2,7 @@
 // segments.
 import json { Json }
 import ./container { Note }
+import ./masking { are_prefixes }
 
 // A name that a note's entry has room for. A rule with any other would never match, and would
 // leave a secret in place without telling anyone.
@@ -43,8 +44,30 @@ fn Rule.matches(self, note: Note) -> Bool {
   true
 }
 
-pub fn has_masks(rules: [Rule]) -> Bool { rules.any(rule => rule.mask is not none) }
+pub spec fn prefixes_in(rules: [Rule]) -> [List<u8>] {
+  claim every rule in rules {
+    if rule.mask is some(mask) {
+      any prefix in result { prefix == mask.bytes }
+    }
+  }
+
+  claim every prefix in result {
+    any rule in rules { rule.mask is some(mask) and mask.bytes == prefix }
+  }
+
+  last = rules.last() else return []
+  earlier = prefixes_in(rules[..rules.size - 1])
+  if last.mask is some(mask) { earlier + [mask.bytes] } else { earlier }
+}
+
+pub fn has_masks(rules: [Rule]) -> Bool {
+  claim result == not prefixes_in(rules).is_empty()
+
+  rules.any(rule => rule.mask is not none)
+}
 
 pub fn mask_prefixes(rules: [Rule]) -> List<List<u8>> {
+  claim result == prefixes_in(rules) and are_prefixes(result)
+
   rules.filter_map(rule => rule.mask.map(prefix => copy prefix.bytes))
 }

@@ -45,10 +45,14 @@ test "a block is passed only if no prefix ends in it, wherever the longest one l
   lane = each(0..=lane_count)
   for at in max(lane * lane_size - max_size, 0)..=lane * lane_size {
     text = concat([".".repeat(at), prefix, ".".repeat(2 * block_size)])
-    first = finder.after_block(start, text[..block_size])
+    first = finder.after_block(start, text[..block_size], proof_only([]))
     expect (first is none) == (at + max_size <= block_size)
     if first is some(state) {
-      expect finder.after_block(state, text[block_size..2 * block_size]) is none
+      expect finder.after_block(
+        state,
+        text[block_size..2 * block_size],
+        proof_only(text[..block_size]),
+      ) is none
     }
   }
 }

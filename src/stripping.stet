@@ -1,8 +1,8 @@
 // Turns an uploaded dump into the one that's stored, a chunk at a time. The stored dump has a new
 // head, and then the kept notes and the masked segments with nothing between them.
 import ./container { Head, Note, Segment, is_head_of }
-import ./masking { Masker }
-import ./note_rules { Rule, is_forbidden, mask_prefixes, must_strip }
+import ./masking { Masker, count_changes, is_masked, masked_byte }
+import ./note_rules { Rule, is_forbidden, mask_prefixes, must_strip, prefixes_in }
 import ./packing { Packer, covers, has_same_bytes, is_copied_from }
 import ./ranges { Range, none_overlap, share_a_byte }
 import ./table_check { BadEntry, first_bad_entry, is_first_bad, is_sound, ranges_in }
@@ -19,7 +19,7 @@ pub type Stripper {
   pub readonly head_bytes: List<u8>,
 
   // The upload is masked where it lies, and then packed.
-  pub readonly masker: Masker,
+  masker: Masker,
   packer: Packer,
 }
   claim @head_bytes.size == @stored.size and @packer.sources == ranges_in(@kept)
@@ -31,6 +31,11 @@ pub type Stripper {
   claim @stored.size == 24 + 52 * @stored.notes.size + 24 * @stored.segments.size
   claim @stored.miscounted is none
   claim container.has_tables(@head_bytes, @stored.notes, @stored.segments)
+  claim @packer.input == @masker.output
+  claim @masker.segments == segment_ranges(@original)
+    and @masker.finder.prefixes == prefixes_in(@rules)
+
+spec fn segment_ranges(head: Head) -> [Range] { head.segments.map(segment => segment.range) }
 
 // Whether the range shares no byte with the head, or with any note that matches a rule.
 spec fn has_no_secret(range: Range, head: Head, rules: [Rule]) -> Bool {
@@ -59,7 +64,9 @@ spec fn has_same_entries(a: Head, b: Head) -> Bool {
     and every i, segment in a.segments { segment.address == b.segments[i].address }
 }
 
-pub spec fn Stripper.uploaded_file(self) -> [u8] { @packer.input }
+pub spec fn Stripper.uploaded_file(self) -> [u8] { @masker.input }
+
+pub spec fn Stripper.masked_file(self) -> [u8] { @masker.output }
 
 pub spec fn Stripper.stored_file(self) -> [u8] { @head_bytes + @packer.output }
 
@@ -122,6 +129,17 @@ pub fn Stripper.push(edit self, take chunk: List<u8>) -> List<u8> {
   @packer.push(masked)
 }
 
+pub fn Stripper.bytes_masked(self) -> Size {
+  claim result == count_changes(@uploaded_file(), @masked_file())
+  claim (result == 0) == has_nothing_to_mask(@uploaded_file(), @original, @rules)
+
+  @masker.bytes_masked
+}
+
+pub spec fn has_nothing_to_mask(file: [u8], head: Head, rules: [Rule]) -> Bool {
+  is_masked(file, file, segment_ranges(head), prefixes_in(rules))
+}
+
 // Call this once the upload has ended, and keep the stored dump only if it returns none.
 pub fn Stripper.refusal(self) -> BadEntry? {
   claim (result is none) == is_sound(@original, @uploaded_file().size)
@@ -130,14 +148,16 @@ pub fn Stripper.refusal(self) -> BadEntry? {
   first_bad_entry(@original, @packer.input_size)
 }
 
-// Whether all that has been returned after the head was copied from ranges that have no secret.
+// Whether all that has been returned after the head was masked, and then copied from ranges that
+// have no secret.
 pub spec fn Stripper.has_leaked_nothing(self) -> Bool {
-  every at in @stored.size..@stored_file().size {
-    any i, source in ranges_in(@kept) {
-      has_no_secret(source, @original, @rules)
-        and is_copied_from(@stored_file(), at, ranges_in(@stored)[i], @uploaded_file(), source)
+  is_masked(@masked_file(), @uploaded_file(), segment_ranges(@original), prefixes_in(@rules))
+    and every at in @stored.size..@stored_file().size {
+      any i, source in ranges_in(@kept) {
+        has_no_secret(source, @original, @rules)
+          and is_copied_from(@stored_file(), at, ranges_in(@stored)[i], @masked_file(), source)
+      }
     }
-  }
 }
 
 // This holds partway through too, since an upload is written before it's known to be whole.
@@ -159,7 +179,8 @@ pub proof fn nothing_ever_leaks(stripper: Stripper) {
   }
 }
 
-// SPEC.md's rule, about the two files' bytes. `original` and `stored` are their heads.
+// SPEC.md's rule and the one for masks, about the two files' bytes. `original` and `stored` are
+// their heads.
 pub spec fn is_stripped(
   output: [u8],
   stored: Head,
@@ -174,7 +195,7 @@ pub spec fn is_stripped(
     and is_sound(stored, output.size)
     and (every note in stored.notes { not is_forbidden(rules, note) })
     and has_same_notes(output, stored.notes, input, kept)
-    and has_same_segments(output, stored.segments, input, original.segments)
+    and has_masked_segments(output, stored.segments, input, original.segments, rules)
     and has_no_filler(output, stored)
 }
 
@@ -186,11 +207,35 @@ spec fn has_same_notes(output: [u8], stored: [Note], input: [u8], kept: [Note]) 
   }
 }
 
-spec fn has_same_segments(output: [u8], stored: [Segment], input: [u8], kept: [Segment]) -> Bool {
+spec fn has_masked_segments(
+  output: [u8],
+  stored: [Segment],
+  input: [u8],
+  kept: [Segment],
+  rules: [Rule],
+) -> Bool {
   stored.size == kept.size and every i, segment in kept {
     stored[i].address == segment.address
-      and has_same_bytes(output, stored[i].range, input, segment.range)
+      and has_masked_bytes(output, stored[i].range, input, segment.range, rules)
   }
+}
+
+// With no mask rule, these are just the same bytes.
+spec fn has_masked_bytes(
+  output: [u8],
+  target: Range,
+  input: [u8],
+  source: Range,
+  rules: [Rule],
+) -> Bool {
+  target.size == source.size
+    and source.offset + source.size <= input.size
+    and target.offset + target.size <= output.size
+    and every k in 0..source.size {
+      at = source.offset + k
+      output[target.offset + k]
+        == masked_byte(input[source.offset..at], input[at], prefixes_in(rules))
+    }
 }
 
 // Nothing else follows the head, so a stripped note's bytes can't linger between the others.
@@ -213,11 +258,15 @@ pub proof fn a_sound_dump_is_stripped(stripper: Stripper) {
   nothing_ever_leaks(stripper)
   prove has_no_filler(output, stored)
   prove every i, source in ranges_in(kept) {
-    has_same_bytes(output, ranges_in(stored)[i], input, source)
+    has_same_bytes(output, ranges_in(stored)[i], stripper.masked_file(), source)
   }
 
   prove every i, note in kept.notes {
     ranges_in(kept)[i] == note.range and ranges_in(stored)[i] == stored.notes[i].range
+  }
+
+  prove every note in kept.notes {
+    every segment in segment_ranges(stripper.original) { not share_a_byte(note.range, segment) }
   }
 
   prove has_same_notes(output, stored.notes, input, kept.notes)
@@ -226,7 +275,7 @@ pub proof fn a_sound_dump_is_stripped(stripper: Stripper) {
       and ranges_in(stored)[kept.notes.size + i] == stored.segments[i].range
   }
 
-  prove has_same_segments(output, stored.segments, input, kept.segments)
+  prove has_masked_segments(output, stored.segments, input, kept.segments, stripper.rules)
   prove none_overlap(ranges_in(stored))
   prove is_sound(stored, output.size)
   prove every note in stored.notes { not note.owner.has(0) }
