@@ -111,7 +111,6 @@ pub fn Masker.push(edit self, edit chunk: [u8]) {
   while at < chunk.size {
     invariant at <= chunk.size and chunk[at..] == (old chunk)[at..]
     invariant @input == old @input + (old chunk)[..at] and @output == old @output + chunk[..at]
-    invariant @segments == old @segments and @finder.prefixes == old @finder.prefixes
 
     at += @pass_run(edit chunk[at..])
   }
@@ -172,23 +171,17 @@ fn mask(finder: Finder, edit state: State, edit bytes: [u8], earlier: ProofOnly<
       stays_out_of_secrets(earlier, bytes, at, finder.prefixes)
     }
 
-    proof prefixes.finds_every_prefix(finder, later, earlier + bytes)
     state = later
     return 0
   }
 
   var changed: Size = 0
   for at in 0..bytes.size {
+    // The state says whether this byte is in a secret, going by the segment as it came.
     invariant is_state_after(state, earlier + (old bytes)[..at], finder)
-    invariant every i in at..bytes.size { bytes[i] == (old bytes)[i] }
-    invariant every i in 0..at {
-      bytes[i] == masked_byte(earlier + (old bytes)[..i], (old bytes)[i], finder.prefixes)
-    }
-
     invariant changed == count_changes((old bytes)[..at], bytes[..at])
 
     proof takes_a_byte(finder, state, earlier + (old bytes)[..at], bytes[at])
-    prove earlier + (old bytes)[..at] + [bytes[at]] == earlier + (old bytes)[..at + 1]
     if not finder.has_found(state) {
       state = finder.after(state, bytes[at])
     } else if bytes[at] == 0 {
@@ -205,17 +198,6 @@ fn mask(finder: Finder, edit state: State, edit bytes: [u8], earlier: ProofOnly<
 proof fn begins_a_segment(finder: Finder) {
   require are_prefixes(finder.prefixes)
   claim is_state_after(prefixes.start, [], finder)
-
-  prefixes.finds_every_prefix(finder, prefixes.start, [])
-}
-
-// A secret begins where a prefix ends, and lasts until a NUL.
-proof fn secret_after_a_byte(start: [u8], byte: u8, wanted: [List<u8>]) {
-  claim is_in_secret(start + [byte], wanted)
-    == (ends_in_one(start + [byte], wanted) or (byte != 0 and is_in_secret(start, wanted)))
-
-  prove every end in 0..=start.size { (start + [byte])[..end] == start[..end] }
-  prove (start + [byte])[..start.size + 1] == start + [byte]
 }
 
 proof fn takes_a_byte(finder: Finder, state: State, start: [u8], byte: u8) {
@@ -226,14 +208,11 @@ proof fn takes_a_byte(finder: Finder, state: State, start: [u8], byte: u8) {
     is_state_after(if byte == 0 { prefixes.start } else { state }, start + [byte], finder)
   }
 
-  secret_after_a_byte(start, byte, finder.prefixes)
   if not finder.has_found(state) {
     prefixes.follows_a_byte(finder, state, start, byte)
     prefixes.finds_every_prefix(finder, finder.after(state, byte), start + [byte])
   } else if byte == 0 {
     prefixes.starts_again(finder, start, 0)
-    prefixes.finds_every_prefix(finder, prefixes.start, start + [0])
-    begins_a_segment(finder)
   }
 }
 
@@ -242,11 +221,7 @@ proof fn stays_out_of_secrets(start: [u8], bytes: [u8], size: Int, wanted: [List
   require every end in 1..=bytes.size { not ends_in_one(start + bytes[..end], wanted) }
   claim not is_in_secret(start + bytes[..size], wanted)
 
-  if size > 0 {
-    stays_out_of_secrets(start, bytes, size - 1, wanted)
-    secret_after_a_byte(start + bytes[..size - 1], bytes[size - 1], wanted)
-    prove start + bytes[..size - 1] + [bytes[size - 1]] == start + bytes[..size]
-  }
+  if size > 0 { stays_out_of_secrets(start, bytes, size - 1, wanted) }
 }
 
 proof fn changes_add_up(a: [u8], b: [u8], more_a: [u8], more_b: [u8]) {

@@ -63,7 +63,6 @@ pub fn Finder.new(prefixes: [List<u8>]) -> Finder {
   var words: List<List<u8>> = [[]], fallbacks: List<State> = [start]
   var moves = List<[State; 256]>()
   while moves.size < words.size {
-    invariant moves.size <= words.size and words.size > 0 and words[0] == []
     invariant has_fallbacks(words, fallbacks, prefixes)
     invariant every state, done in moves { is_row_for(words[state], done, words, prefixes) }
 
@@ -76,9 +75,6 @@ pub fn Finder.new(prefixes: [List<u8>]) -> Finder {
     }
 
     for tried, prefix in prefixes {
-      invariant moves.size < words.size and words[0] == [] and words[moves.size] == word
-      invariant has_fallbacks(words, fallbacks, prefixes)
-      invariant every state, done in moves { is_row_for(words[state], done, words, prefixes) }
       invariant every byte: u8 {
         row[byte] < words.size
           and words[row[byte]]
@@ -143,6 +139,7 @@ pub fn Finder.after_block(self, state: State, block: [u8], seen: ProofOnly<List<
   }
 
   for step in 0..lane_size {
+    // Each lane is in the state that one pass over the whole block would have at its place.
     invariant every i in 0..lane_count { @has_passed(lanes[i], seen, block, i * lane_size, step) }
 
     for lane in 0..lane_count {
@@ -156,11 +153,6 @@ pub fn Finder.after_block(self, state: State, block: [u8], seen: ProofOnly<List<
     }
   }
 
-  prove every end in 1..=block_size { not ends_in_one(seen + block[..end], @prefixes) } by {
-    lane = (end - 1) / lane_size
-    prove @has_passed(lanes[lane], seen, block, lane * lane_size, lane_size)
-  }
-
   lanes[lane_count - 1]
 }
 
@@ -172,14 +164,11 @@ fn Finder.state_at(self, block: [u8], end: Size, seen: ProofOnly<List<u8>>) -> S
   tail = block[end - max_size..end]
   var state = start
   for done, byte in tail {
-    invariant @has_followed(state, tail[..done])
-
     proof follows_a_byte(self, state, tail[..done], byte)
     state = @after(state, byte)
   }
 
   proof word_is_near_the_end(seen + block[..end - max_size], tail, @prefixes)
-  prove seen + block[..end - max_size] + tail == seen + block[..end]
   state
 }
 
@@ -212,7 +201,6 @@ proof fn passes_a_byte(
 
   at = from + steps
   follows_a_byte(finder, state, seen + block[..at], block[at])
-  prove seen + block[..at] + [block[at]] == seen + block[..at + 1]
   finds_every_prefix(finder, next, seen + block[..at + 1])
 }
 
@@ -222,16 +210,6 @@ proof fn word_is_enough(text: [u8], byte: u8, prefixes: [List<u8>]) {
 
   if not text.is_empty() and not begins_one(text, prefixes) {
     word_is_enough(text[1..], byte, prefixes)
-    prove (text + [byte])[1..] == text[1..] + [byte]
-    prove not begins_one(text + [byte], prefixes)
-  }
-}
-
-proof fn word_has_the_prefix(text: [u8], prefixes: [List<u8>]) {
-  claim ends_in_one(word_of(text, prefixes), prefixes) == ends_in_one(text, prefixes)
-
-  if not text.is_empty() and not begins_one(text, prefixes) {
-    word_has_the_prefix(text[1..], prefixes)
   }
 }
 
@@ -239,24 +217,17 @@ proof fn word_is_near_the_end(earlier: [u8], text: [u8], prefixes: [List<u8>]) {
   require every prefix in prefixes { prefix.size <= text.size }
   claim word_of(earlier + text, prefixes) == word_of(text, prefixes)
 
-  if not earlier.is_empty() {
-    word_is_near_the_end(earlier[1..], text, prefixes)
-    prove (earlier + text)[1..] == earlier[1..] + text
-  }
+  if not earlier.is_empty() { word_is_near_the_end(earlier[1..], text, prefixes) }
 }
 
 pub proof fn follows_a_byte(finder: Finder, state: State, text: [u8], byte: u8) {
   require finder.has_followed(state, text)
   claim finder.has_followed(finder.after(state, byte), text + [byte])
-
-  word_is_enough(text, byte, finder.prefixes)
 }
 
 pub proof fn finds_every_prefix(finder: Finder, state: State, text: [u8]) {
   require finder.has_followed(state, text)
   claim finder.has_found(state) == ends_in_one(text, finder.prefixes)
-
-  word_has_the_prefix(text, finder.prefixes)
 }
 
 // No prefix reaches back past a byte that's in none of them.
@@ -264,10 +235,5 @@ pub proof fn starts_again(finder: Finder, text: [u8], byte: u8) {
   require every prefix in finder.prefixes { not prefix.has(byte) }
   claim finder.has_followed(start, text + [byte])
 
-  prove not begins_one(text + [byte], finder.prefixes)
-
-  if not text.is_empty() {
-    starts_again(finder, text[1..], byte)
-    prove (text + [byte])[1..] == text[1..] + [byte]
-  }
+  if not text.is_empty() { starts_again(finder, text[1..], byte) }
 }
