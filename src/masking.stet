@@ -232,3 +232,11 @@ proof fn changes_add_up(a: [u8], b: [u8], more_a: [u8], more_b: [u8]) {
     changes_add_up(a, b, more_a[..more_a.size - 1], more_b[..more_b.size - 1])
   }
 }
+
+// Stars can't spell a prefix, and no NUL is lost, so masking begins no new secret.
+pub proof fn masking_adds_no_secret(output: [u8], input: [u8], wanted: [List<u8>]) {
+  require every prefix in wanted { not prefix.has('*') }
+  require output.size == input.size
+  require every at, byte in input { output[at] == byte or (output[at] == '*' and byte != 0) }
+  claim if is_in_secret(output, wanted) { is_in_secret(input, wanted) }
+}

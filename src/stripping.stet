@@ -1,7 +1,7 @@
 // Turns an uploaded dump into the one that's stored, a chunk at a time. The stored dump has a new
 // head, and then the kept notes and the masked segments with nothing between them.
 import ./container { Head, Note, Segment, is_head_of }
-import ./masking { Masker, count_changes, is_masked, masked_byte }
+import ./masking { Masker, count_changes, is_in_secret, is_masked, masked_byte }
 import ./note_rules { Rule, is_forbidden, mask_prefixes, must_strip, prefixes_in }
 import ./packing { Packer, covers, has_same_bytes, is_copied_from }
 import ./ranges { Range, none_overlap, share_a_byte }
@@ -281,4 +281,61 @@ pub proof fn a_sound_dump_is_stripped(stripper: Stripper) {
   prove every note in stored.notes { not note.owner.has(0) }
   container.tables_are_the_head(stripper.head_bytes, stored)
   container.head_outlasts_more_bytes(stored, stripper.head_bytes, stripper.packer.output)
+}
+
+// Whoever searches a stored segment for a rule's prefix finds only stars after it, up to a NUL. So
+// a dump needs no search while it has the rules that stripped it.
+pub proof fn no_secret_is_left(
+  output: [u8],
+  stored: Head,
+  input: [u8],
+  original: Head,
+  rules: [Rule],
+) {
+  require is_stripped(output, stored, input, original, rules)
+  claim every segment in stored.segments {
+    every k in 0..segment.range.size { shows_no_secret(output, segment.range.offset, k, rules) }
+  }
+
+  prove every i in 0..stored.segments.size {
+    every k in 0..stored.segments[i].range.size {
+      shows_no_secret(output, stored.segments[i].range.offset, k, rules)
+    }
+  } by {
+    segment_has_no_secret(
+      output,
+      stored.segments[i].range,
+      input,
+      original.segments[i].range,
+      rules,
+    )
+  }
+}
+
+spec fn shows_no_secret(file: [u8], offset: Int, k: Int, rules: [Rule]) -> Bool {
+  0 <= offset <= offset + k < file.size
+    and if is_in_secret(file[offset..offset + k], prefixes_in(rules)) {
+      file[offset + k] is '*' | 0
+    }
+}
+
+proof fn segment_has_no_secret(
+  output: [u8],
+  target: Range,
+  input: [u8],
+  source: Range,
+  rules: [Rule],
+) {
+  require has_masked_bytes(output, target, input, source, rules)
+  claim every k in 0..target.size { shows_no_secret(output, target.offset, k, rules) }
+
+  (to, from) = (target.offset, source.offset)
+  prove every prefix in prefixes_in(rules) { not prefix.has('*') }
+  prove every k in 0..target.size { shows_no_secret(output, to, k, rules) } by {
+    prove every i in 0..k {
+      output[to + i] == input[from + i] or (output[to + i] == '*' and input[from + i] != 0)
+    }
+
+    masking.masking_adds_no_secret(output[to..to + k], input[from..from + k], prefixes_in(rules))
+  }
 }
