@@ -212,6 +212,7 @@ proof fn takes_a_byte(finder: Finder, state: State, start: [u8], byte: u8) {
     prefixes.follows_a_byte(finder, state, start, byte)
     prefixes.finds_every_prefix(finder, finder.after(state, byte), start + [byte])
   } else if byte == 0 {
+    // The finder stood still during the secret, and may start afresh since no prefix has a NUL.
     prefixes.starts_again(finder, start, 0)
   }
 }

@@ -332,10 +332,6 @@ proof fn segment_has_no_secret(
   (to, from) = (target.offset, source.offset)
   prove every prefix in prefixes_in(rules) { not prefix.has('*') }
   prove every k in 0..target.size { shows_no_secret(output, to, k, rules) } by {
-    prove every i in 0..k {
-      output[to + i] == input[from + i] or (output[to + i] == '*' and input[from + i] != 0)
-    }
-
     masking.masking_adds_no_secret(output[to..to + k], input[from..from + k], prefixes_in(rules))
   }
 }
