@@ -1,12 +1,22 @@
 # Core note intake
 
 An HTTP service that takes core dumps from test machines. It checks each dump's tables, strips the
-notes that its application's rules name, rewrites the offsets and stores the result. Engineers list
-and download dumps by application, build and crash signature. A dump is stripped as it streams in,
-so it needn't fit in memory, and a note that the rules strip never reaches the disk.
+notes that its application's rules name, masks the secrets that they mark in its memory, rewrites
+the offsets and stores the result. Engineers list and download dumps by application, build and crash
+signature. A dump is stripped as it streams in, so it needn't fit in memory, and what the rules
+strip or mask never reaches the disk.
 
-**Rules name only notes. A secret that's also in a memory segment is stored, and can be
-downloaded.** A process's environment, for one, is on its stack too.
+## Masking secrets in memory
+A process's environment is on its stack too, so stripping its note isn't enough. A rule such as
+`{"mask": "CI_TOKEN="}` gives a prefix. Wherever that occurs in a segment, each byte after it is
+stored as `*`, up to the next NUL or the segment's end. So `CI_TOKEN=abc` becomes `CI_TOKEN=***`,
+and a record's `bytes_masked` counts the bytes that were changed.
+
+**A mask finds a secret only by what comes just before it,** so these limits remain:
+- A copy of a secret with no prefix before it is stored, and shells and interpreters do keep such
+  copies. So mask a token's own first letters too, as in `{"mask": "ghp_"}`.
+- A prefix has to match byte for byte, within one segment. A copy in UTF-16 or base64 isn't found.
+- Notes are never masked. A secret in a kept note needs a note rule.
 
 ## Running it
 
@@ -25,7 +35,8 @@ In another shell:
     # An engineer logs in, sets an application's rules, and makes a key for a machine.
     token=$(curl -s $api/login --json '{"name": "admin", "password": "a long password"}' | field token)
     curl --oauth2-bearer $token -X PUT $api/apps/editor \
-      --json '{"rules": [{"owner": "ENV"}, {"owner": "CORE", "type": 6}]}'
+      --json '{"rules": [{"owner": "ENV"}, {"owner": "CORE", "type": 6},
+                         {"mask": "CI_TOKEN="}, {"mask": "ghp_"}]}'
     key=$(curl -s --oauth2-bearer $token $api/machines/rig-1/keys \
       --json '{"password": "a long password"}' | field key)
 
@@ -39,9 +50,15 @@ In another shell:
     curl --oauth2-bearer $token $api/apps/editor/dumps/$id/file -o tmp/stripped.cdmp
 
 ## When a stored dump holds a secret
-Add a rule for the note. From then on, each stored dump that has such a note is held back: its
-download gets 409 `needs_stripping`. Nothing is destroyed yet, so if the rule was a mistake, just
-remove it. Once you're sure of it, strip the dumps again, which can't be undone.
+Add a rule for the note, or a mask for the secret. From then on, each stored dump that the rule
+would change is held back: its download gets 409 `needs_stripping`. Nothing is destroyed yet, so if
+the rule was a mistake, just remove it. Once you're sure of it, strip the dumps again, which can't
+be undone.
+
+While there's a mask rule, a dump under older rules is searched before each download, until it's
+stripped again. That takes about 2 s for each GiB. Memory that's packed from end to end with long
+prefixes is much slower, at up to 10 s a GiB with 20 masks and 35 s with 200, and stripping it may
+take twice that.
 
 This strips all of an application's dumps that were stored under older rules, a page at a time:
 
@@ -67,9 +84,9 @@ It's safe to run again. The disk needs room for a second copy of the dump that's
 | `POST /apps/:app/dumps` | a machine | Uploads a multipart form: `build` and `signature`, and after them the file `dump` |
 | `GET /apps/:app/dumps` | an engineer | Lists dumps, newest first. `?build=` and `?signature=` narrow the list |
 | `GET`, `DELETE /apps/:app/dumps/:id` | an engineer | Shows a dump's record, or deletes it and its file |
-| `GET /apps/:app/dumps/:id/file` | an engineer | Downloads the stripped dump, or gets 409 `needs_stripping` if a current rule names one of its notes |
-| `POST /apps/:app/dumps/:id/strip` | an engineer | Strips a stored dump by the current rules, for good, and shows its record. It takes no body |
-| `PUT /apps/:app` | an engineer | Adds an application, or replaces its `rules`. Each has an `owner`, a `type` or both |
+| `GET /apps/:app/dumps/:id/file` | an engineer | Downloads the stripped dump, or gets 409 `needs_stripping` if the current rules would change it |
+| `POST /apps/:app/dumps/:id/strip` | an engineer | Strips and masks a stored dump by the current rules, for good, and shows its record. It takes no body |
+| `PUT /apps/:app` | an engineer | Adds an application, or replaces its `rules`. Each has an `owner`, a `type` or both, or else a `mask` of 3 to 100 bytes with no NUL or `*` |
 | `GET /apps`, `GET /apps/:app` | an engineer | Shows applications and their rules |
 | `POST /machines/:machine/keys` | an engineer | Makes a key, given their `password`. It's shown only once |
 | `GET /machines`, `DELETE /machines/:machine/keys/:id` | an engineer | Lists machines' keys, or revokes one |
@@ -107,17 +124,20 @@ NOTES.md has the rules that they're about.
 
 **Stripping** is proved, however the upload is split into chunks:
 - A stream that ends cleanly has given a dump in the layout above, which would pass the check. It
-  has no note that matches a rule. It has every other note and every segment, with their original
-  bytes, and nothing else follows its tables.
+  has no note that matches a rule. It has every other note with its original bytes, and every
+  segment at its address and size. Nothing else follows its tables.
+- In each segment, a byte is `*` if a prefix comes before it with no NUL from there to the byte
+  itself, and otherwise it's as it was uploaded. So a search of a stored segment finds only stars
+  between a prefix and the next NUL. The stream's count is the number of bytes that it changed.
 - Even if the upload is cut off or refused, each byte that was given after the tables came from a
-  kept note or a segment, and none from a note that matches a rule.
+  kept note or a segment, and none from a note that matches a rule. Each covered one was `*`.
 
 **The upload route** is proved to use that code:
 - It hands the store each chunk of that stream unchanged, and never an empty one. It writes no
   other file.
 - It hands a chunk over only if, after the chunk arrived, the application still had the rules that
-  stripped it. So a note that arrives after its rule is set doesn't reach the disk. One that arrived
-  earlier may have, as NOTES.md's rule 2 allows.
+  stripped it. So a note or a secret that arrives after its rule is set doesn't reach the disk. One
+  that arrived earlier may have, as NOTES.md's rules 2 and 9 allow.
 - It records a dump only once the stream has ended cleanly, and only if the application has those
   very rules in the change that saves it. The record has their version, and the machine that the
   caller's key belongs to. No other code can add a dump.
@@ -126,29 +146,33 @@ NOTES.md has the rules that they're about.
   changes but `rules_version`.
 
 **The download route** is proved to take a dump and its application's rules from one moment of the
-request. It sends the file only if the dump has those rules' version, or if the table that it reads
-from the file has no note that they match.
+request. It sends the file only if the dump has those rules' version, or if what it reads from the
+file has no note that they match and, if they have a mask, no byte that they'd change.
 
 **Stripping again** is proved to use the same stream as an upload:
 - It changes a dump only once the stream has ended cleanly, and only if the dump still has the file
   that was opened, and the application those very rules, in the change that saves it.
 - It hands the store each chunk unchanged, and writes no other file. It saves a dump with its old
-  file only if the rules match none of its notes.
+  file only if the rules match none of its notes, and would change none of its bytes.
 - No code but this and a repeat can change a stored dump.
 
 **For every route,** it's proved that changed rules get a new version, and that a dump is saved only
 under the current one. A stored dump keeps its build, signature, machine and `received_at`. Its
-`notes_kept` can only fall, by as much as `notes_stripped` rises, and its hash changes only if they
-do. Those are checked at every change too. It's also proved that every route but `/login` and
-`/healthz` asks for a token or a key.
+`notes_kept` can only fall, by as much as `notes_stripped` rises, and its `bytes_masked` can only
+rise. Its hash changes only if one of those does. Those are checked at every change too. It's also
+proved that every route but `/login` and `/healthz` asks for a token or a key.
 
 The proofs stop there, and these are only tested:
 - That the bytes which the proofs call the upload are the form's whole file, and that the store
   saves what it's handed as that record's file.
-- That a stored file is read back whole and in order, and that damage to it gets 503.
-- That a dump with no matching note downloads, that a repeat mends a damaged one, and what a record
-  shows after either kind of change. Drawn histories of rules, uploads, stripping, damage and
-  restarts check those against a model.
+- That a stored file is read back whole and in order, that damage to it gets 503, and that the port
+  which it's read through refuses anyone else. That port holds no dump back.
+- That a dump which the rules wouldn't change downloads, that a repeat mends a damaged one, and what
+  a record shows after either kind of change. Drawn histories of rules, masks, uploads, stripping,
+  damage and restarts check those against a model.
+- That the stream's count of masked bytes reaches its own record, through crashes and with several
+  callers at once.
+- That a data folder from before there were mask rules still works.
 - That replacing a file leaves the old file and record or the new ones, and no spare file. It's
   tried with kills, power cuts, a failing disk and SIGTERM.
 - What stripping again answers when it meets a new rule, a deletion or another engineer.
@@ -167,4 +191,6 @@ The proofs stop there, and these are only tested:
 - Which uploads count as repeats, and that the older of two alike dumps answers.
 - Listing, downloading, and a record's build, signature and counts of notes.
 - The largest dump, the largest stripped note and the fullest tables, through the built server. The
-  largest dump and the fullest tables are also held back and stripped again.
+  largest dump and the fullest tables are also held back and stripped again, and so is a full table
+  under 200 masks. slow/largest_mask.py times the largest dump under masks, and the gate doesn't run
+  it.

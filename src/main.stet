@@ -1,5 +1,5 @@
-// Takes core dumps from test machines, strips notes by each application's rules, and stores the
-// rest for engineers. NOTES.md lists the rules that must always hold.
+// Takes core dumps from test machines, strips notes and masks secrets by each application's rules,
+// and stores the rest for engineers. NOTES.md lists the rules that must always hold.
 
 import cores
 import settings
