@@ -79,5 +79,6 @@ None.
 - Dumps are kept until an engineer deletes them. An application can't be deleted.
 - An upload can have 4 GiB, and each table 65,536 entries. An application can have 200 rules, and
   store 1 TiB in a million dumps. A machine can have 100 keys.
+- The body that sets an application's rules can have 256 KiB, which is room for 200 of any masks.
 - A build or a signature has 1 to 1,000 bytes. The name of an application or a machine has 1 to 100
   ASCII letters, digits, dots, hyphens and underscores.
