@@ -166,7 +166,8 @@ The proofs stop there, and these are only tested:
 - That the bytes which the proofs call the upload are the form's whole file, and that the store
   saves what it's handed as that record's file.
 - That a stored file is read back whole and in order, that damage to it gets 503, and that the port
-  which it's read through refuses anyone else. That port holds no dump back.
+  which it's read through refuses anyone else. That port holds no dump back. The store checks each
+  byte before it sends it there, and the loopback connection is trusted not to change it.
 - That a dump which the rules wouldn't change downloads, that a repeat mends a damaged one, and what
   a record shows after either kind of change. Drawn histories of rules, masks, uploads, stripping,
   damage and restarts check those against a model.

@@ -107,6 +107,9 @@ fn Job.rewrite(self, caller: SignedIn<Text>) -> Dump {
     database,
     (state, _, file) => {
       bytes_masked = tally.collect(edit state)
+
+      // The search found something to change, so one of the two reads went wrong.
+      if notes_lost == 0 and bytes_masked == 0 { fail stored_file.unreadable() }
       @save(edit state, NewFile { file, notes_lost, bytes_masked })
     },
   )

@@ -107,6 +107,7 @@ pub fn Reader.next(edit self) -> List<u8>? {
 
   var chunk = replace(edit @arrived, [])
   while chunk.is_empty() { receive(@connection, edit chunk) }
+  if chunk.size > @left { fail unreadable() }
   @left -= chunk.size
   chunk
 }
@@ -117,7 +118,7 @@ fn receive(connection: net.Conn, edit into: List<u8>) {
   if outcome is not :ok(_) { fail unreadable() }
 }
 
-fn unreadable() -> error.Error { error.unavailable("a dump's file can't be read") }
+pub fn unreadable() -> error.Error { error.unavailable("a dump's file can't be read") }
 
 pub fn read_head(file: File) -> Head {
   claim before Reader.new(source) { source == file }
@@ -127,7 +128,7 @@ pub fn read_head(file: File) -> Head {
 
   var reader = Reader(file), stored = Incoming(), start = List<u8>()
   stored.fill(edit start, container.header_size, () => reader.next())
-  size = container.head_size(start) catch _ { panic("a dump was stored with a bad header") }
+  size = container.head_size(start) catch _ { fail unreadable() }
   stored.fill(edit start, size, () => reader.next())
-  container.read_head(start) catch _ { panic("a dump was stored with a bad header") }
+  container.read_head(start) catch _ { fail unreadable() }
 }
