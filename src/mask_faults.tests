@@ -151,6 +151,10 @@ test "uploads and strips at the same time each get their own count, and a strip 
       }
     }))
 
-    expect record_of(admin, stored).int_at("bytes_masked") == 9 and count_dump_files() == 4
+    expect record_of(admin, stored).int_at("bytes_masked") == 9
+
+    // The store may delete a spare file just after the reply.
+    wait(1s)
+    expect count_dump_files() == 4 and count_files_containing("swordfish") == 0
   })
 }
