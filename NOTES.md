@@ -1,7 +1,11 @@
 # Notes
 
 ## Open questions
-None.
+- **What should a move do with a dump that either application's rules would change?** The ticket
+  doesn't say. Moved as it is, a dump would bring the new application what its rules forbid, and one
+  that's held back would be let out, against rules 6 and 9. So a move strips and masks it by both
+  applications' rules. That can't be undone, even by moving it back. The other safe choice is to
+  refuse such a move with 409, but then a dump that the new rules would change couldn't get there.
 
 ## Rules that must always hold
 1. A dump is stored only if every range lies inside the file, no two ranges overlap, and each
@@ -13,15 +17,20 @@ None.
 3. Every other note, and every segment's byte that no mask rule has covered, is stored as it was
    uploaded.
 4. A shutdown or a crash during an upload leaves the whole stripped dump and its record, or neither.
-5. Only a machine with a live key can upload, and only an engineer can read a dump or set rules.
+5. Only a machine with a live key can upload, and only an engineer can read a dump, move one or
+   set rules.
 6. No download that begins after a rule is set gives a note that matches it, for as long as the rule
    stands.
 7. A shutdown or a crash while a file is replaced leaves the old file and record, or the new ones,
    and no spare file after the next start.
 8. A stored dump changes only by the current rules: it loses the notes that they match, and the
-   bytes that they cover are masked.
+   bytes that they cover are masked. In a move, those are both applications' rules.
 9. A covered byte that arrives after its rule is set never reaches the disk unmasked. No download
    that begins after the rule is set gives one unmasked, for as long as the rule stands.
+10. A dump is under exactly one application at every moment. A shutdown or a crash during a move
+    leaves it whole under the old one or the new one, and no spare file after the next start.
+11. The second port sends only the file that a ticket was issued for. Only the server's own reading
+    issues tickets, and no other route uses that port.
 
 ## Other rules
 - The layout in README.md is the format. The reporter supplies the crash signature, and the service
@@ -73,8 +82,19 @@ None.
 - Stripping again gets 404 if the dump is unknown or is deleted meanwhile, or else 409
   `rules_changed` if the rules change meanwhile, or else 503 if any of the file is damaged. None of
   those changes a dump. It's given up after 24 hours.
-- Two dumps that become alike both stay. A repeat gets the older one's record, and mends only that
-  one. If the newer one's file is damaged, it gets 503 until it's deleted.
+- A dump that's moved keeps its id, build, signature, machine and `received_at`, and is listed by
+  when it was uploaded. Its record changes as if it were stripped again, and `rules_version` becomes
+  the new application's. From then on only that one's rules, repeats and limits apply to it, and
+  its id gets 404 under the old one. A download that's under way goes on.
+- A move gets 400 for a missing or malformed `to`, or else 404 if the dump is unknown, or else 404
+  `unknown_app` if `to` is. After that it's refused as stripping again is, where a dump that's moved
+  away counts as deleted, and either application's rules count. With no room, it's refused as an
+  upload to the new application would be. No refusal changes anything.
+- Moving a dump to where it already is gets 200 and changes nothing. Its file isn't read, so that
+  goes for one that's damaged or held back too.
+- Two dumps that become alike, by stripping or by a move, both stay. A repeat gets the record of the
+  one that was uploaded first, and mends only that one. If the other's file is damaged, it gets 503
+  until it's deleted.
 - A download may go on for up to 30 s after its engineer is removed.
 - Dumps are kept until an engineer deletes them. An application can't be deleted.
 - An upload can have 4 GiB, and each table 65,536 entries. An application can have 200 rules, and
