@@ -22,8 +22,9 @@ pub fn Dump.report_key(self, app: Str) -> ReportKey {
   (app, @machine, @build, @signature, @file.sha256)
 }
 
-// Each key begins with the application.
+// Each key but `id` begins with the application.
 pub data DumpIndexes {
+  id: store.Index<Text>,
   app: store.Index<Text>,
   build: store.Index<(Text, Text)>,
   signature: store.Index<(Text, Text)>,
@@ -33,7 +34,8 @@ pub data DumpIndexes {
 
 pub DumpIndexes is store.Indexes<(Text, Text), Dump> {
   fn add_keys(edit self, key: (Text, Text), dump: Dump) {
-    (app, _) = key
+    (app, id) = key
+    @id.add_unique(id)  // So the store refuses to have a dump under two applications.
     @app.add(app)
     @build.add((app, dump.build))
     @signature.add((app, dump.signature))
@@ -86,6 +88,14 @@ pub fn State.insert_dump(edit self, app: Str, id: Str, dump: Dump) {
 
 // The store deletes the old file once the change is saved. main.stet says who may use this.
 pub fn State.replace_dump(edit self, app: Str, id: Str, dump: Dump) { @dumps.put((app, id), dump) }
+
+// The same, for a dump that goes to another application.
+pub fn State.move_dump(edit self, from: Str, to: Str, id: Str, dump: Dump) {
+  claim @dumps.row((to, id)) == dump and (from == to or @dumps.row((from, id)) is none)
+
+  @dumps.remove((from, id))
+  @dumps.insert((to, id), dump)
+}
 
 pub fn State.remove_dump(edit self, app: Str, id: Str) { @dumps.remove((app, id)) }
 
@@ -153,8 +163,15 @@ pub State is saved_state.Stored {
       tx.keeps_rule("a dump is saved only under the rules that stripped it", is_current)
     proved require kept_is_current
 
-    // This can't see into a file. The claims of `replace_dump`'s callers say what goes.
-    only_loses = dumps.all_changes(before.dumps, (_, was, now) => is_valid_dump_edit(was, now))
+    // This can't see into a file. The claims of the code that saves one say what goes. Rows are
+    // paired by their ids, since a move removes one and adds another.
+    only_loses = dumps.all_changes(before.dumps, ((_, id), was, _) => {
+      dumps.all_changes(
+        before.dumps,
+        ((_, other), _, now) => other != id or is_valid_dump_edit(was, now),
+      )
+    })
+
     kept_only_loses =
       tx.keeps_rule("a stored dump changes only by losing notes or being masked", only_loses)
     proved require kept_only_loses

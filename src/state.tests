@@ -42,15 +42,30 @@ test "a dump is saved only under the rules that stripped it" {
   expect not is_allowed(state => state.dumps.insert(("shell", "a"), dump_under(2)))
 }
 
-// Returns whether the rules let a dump that was stored under older ones be edited like this.
+test "a dump can't be under two applications" {
+  var state = State {}
+  state.insert_dump("editor", "a", dump_under(1))
+  expect state.dumps.has_conflict(("viewer", "a"), dump_under(1))
+  expect not state.dumps.has_conflict(("viewer", "b"), dump_under(1))
+
+  state.move_dump("editor", "viewer", "a", dump_under(1))
+  expect state.dumps.all().keys() == [("viewer", "a")]
+}
+
+// Returns whether the rules let a dump that was stored under older ones be edited like this. They
+// have to say the same if it's moved as well.
 fn allows_dump_edit(make_edit: fn(edit Dump)) -> Bool {
   var before = State {}, dump = dump_under(2)
   before.apps.put("editor", App { rules: [], rules_version: 2 })
+  before.apps.put("viewer", App { rules: [], rules_version: 2 })
   before.insert_dump("editor", "a", dump_under(1))
   expect is_allowed_from(before, state => state.remove_dump("editor", "a"))
 
   make_edit(edit dump)
-  is_allowed_from(before, state => state.replace_dump("editor", "a", dump))
+  may_replace = is_allowed_from(before, state => state.replace_dump("editor", "a", dump))
+  expect is_allowed_from(before, state => state.move_dump("editor", "viewer", "a", dump))
+    == may_replace
+  may_replace
 }
 
 test "a stored dump changes only by losing notes or being masked" {
