@@ -14,6 +14,7 @@ import ./apps
 import ./dumps
 import ./engineers
 import ./machines
+import ./moves
 import ./restripping
 import ./state { database, DataFolder, State }
 import ./stored_file { OpenTickets, ReadingPort, Tickets }
@@ -22,6 +23,7 @@ import ./uploads
 // So the claims of these functions cover every dump that's added or changed.
 claim never uses State.insert_dump except [uploads.add_dump]
 claim never uses State.replace_dump except [uploads.add_dump, restripping.Job.save]
+claim never uses State.move_dump except [restripping.Job.save]
 claim never uses uploads.add_dump except [uploads.upload]
 claim never uses restripping.Job.save except [restripping.Job.run]
 
@@ -45,6 +47,7 @@ fn add_routes(edit router: http.Router<Text>) {
   uploads.add_routes(edit router)
   dumps.add_routes(edit router)
   restripping.add_routes(edit router)
+  moves.add_routes(edit router)
   stored_file.add_routes(edit router)
   router.health("/healthz", () => true)
 }

@@ -4,7 +4,8 @@ import server/access_test { Customer }
 import server/request_search
 import server/scenarios { TestClient, anonymous, served_routes }
 import ./scenes {
-  add_engineer, crash, issue_key, log_in, send_dump, set_up, strip_again, with_key, with_server,
+  add_engineer, crash, issue_key, log_in, move_to, send_dump, set_up, strip_again, with_key,
+  with_server,
 }
 
 with scenarios
@@ -69,6 +70,8 @@ fn set_up_team(name: Str) -> Customer {
   (admin, rig) = set_up()
   _ = add_engineer(admin, name)
   _ = send_dump(rig, crash(name))
+  _ = admin.put("/apps/viewer", `{"rules":[{"mask":"the "}]}`)
+  _ = move_to("viewer", admin, send_dump(rig, crash("the stack of {name}")))
   Customer { people: [admin, log_in(name), rig] }
 }
 

@@ -2,8 +2,8 @@
 // takes one lookup, however many prefixes there are and whatever the text is. This is Aho and
 // Corasick's automaton. extra/multi_search has one too, but shows a proof nothing of what it finds.
 
-// A state stands for the longest end of the text so far that a prefix begins with. 200 prefixes of
-// 100 bytes have at most 20,001 states.
+// A state stands for the longest end of the text so far that a prefix begins with. A move can have
+// 400 prefixes of 100 bytes, which have at most 40,001 states.
 pub type State = u16
 
 pub const start: State = 0

@@ -1,4 +1,5 @@
-// The route by which an engineer strips a stored dump again, by its application's current rules.
+// Strips a stored dump again by the current rules, where it is or on its way to another
+// application. The route for the first is here, and moves.stet has the other.
 import error
 import io
 import server/attachments { File }
@@ -8,26 +9,36 @@ import server/saved_state
 import server/verbs { Verbs }
 import ./dumps { DumpView }
 import ./intake { Intake, would_change }
-import ./note_rules { is_forbidden }
+import ./note_rules { Rule, is_forbidden }
 import ./state { database, sync_unfinished_marks, App, Dump, Name, State }
 import ./stored_file { Reader }
 import ./tally { Tally }
 
+// With a time limit, `cpu` is for each stretch of work. With none, it would be for the whole.
+pub const job_limits = http.Options { time_limit: 24h, cpu: 5s }
+
 pub fn add_routes(edit router: http.Router<Text>) {
-  // With a time limit, `cpu` is for each stretch of work. With none, it would be for the whole.
-  options = http.Options { time_limit: 24h, cpu: 5s }
-  router.with(options, group => group.write("POST /apps/:app/dumps/:id/strip", strip))
+  router.with(job_limits, group => group.write("POST /apps/:app/dumps/:id/strip", strip))
 }
 
-// A dump and its application's rules, as they were when the request began.
-data Job { app: Text, id: Text, dump: Dump, stripped_by: App }
+pub data Home { name: Text, app: App }
+
+// A dump, where it is and where it's to end up, as they all were when the job began.
+pub data Job { id: Text, dump: Dump, from: Home, to: Home }
+
+fn Job.is_move(self) -> Bool { @from.name != @to.name }
+
+// A move mustn't let out what the old application holds back, or bring in what the new one forbids.
+fn Job.rules(self) -> List<Rule> {
+  if @is_move() { @from.app.rules + @to.app.rules } else { @to.app.rules }
+}
 
 data NewFile { file: File, notes_lost: Size, bytes_masked: Size }
-  where notes_lost > 0 or bytes_masked > 0
 
 fn strip(caller: SignedIn<Text>, app: Name, id: Str) -> DumpView {
-  (dump, stripped_by) = dumps.find_with_rules(database.state(), app, id)
-  job = Job { app, id, dump, stripped_by }
+  (dump, current) = dumps.find_with_rules(database.state(), app, id)
+  home = Home { name: app, app: current }
+  job = Job { id, dump, from: home, to: home }
   stripped = job.run(caller) catch e {
     if e.status != 503 { fail e }
 
@@ -40,12 +51,16 @@ fn strip(caller: SignedIn<Text>, app: Name, id: Str) -> DumpView {
   dumps.view(app, id, stripped)
 }
 
-fn Job.run(self, caller: SignedIn<Text>) -> Dump {
-  // A dump keeps its file only if the job's rules would change nothing in it.
-  claim before Job.save(_, _, new_file) { new_file is not none or Job.is_needed returned false }
+pub fn Job.run(self, caller: SignedIn<Text>) -> Dump {
+  // A dump keeps its file only if it stays, and the job's rules would change nothing in it.
+  claim before Job.save(_, _, new_file) {
+    new_file is not none or (not @is_move() and Job.is_needed returned false)
+  }
+
   claim never uses files except [Job.rewrite, saved_state.Store]
 
-  if @is_needed() { return @rewrite(caller) }
+  // A file counts against the application that it was stored for, so a move always makes a new one.
+  if @is_move() or @is_needed() { return @rewrite(caller) }
   database.change(rules.caller(caller), (state, _) => @save(edit state, none))
 }
 
@@ -53,26 +68,24 @@ fn Job.run(self, caller: SignedIn<Text>) -> Dump {
 fn Job.is_needed(self) -> Bool {
   claim before Reader.new(file) { file == @dump.file and Reader.new never called }
   claim if succeeds {
-    last would_change(used, _, _) returned answer
-      and used == @stripped_by.rules
-      and answer == result
+    last would_change(used, _, _) returned answer and used == @rules() and answer == result
   }
 
   var old_file = Reader(@dump.file)
-  would_change(@stripped_by.rules, @dump.file.blob.size, () => @read(edit old_file))
+  would_change(@rules(), @dump.file.blob.size, () => @read(edit old_file))
 }
 
 fn Job.rewrite(self, caller: SignedIn<Text>) -> Dump {
   // A dump is changed only once the whole of its file has been stripped by the job's rules.
   claim before Job.save {
-    any Intake.next(stream) returned none { stream.has_stripped_by(@stripped_by.rules) }
+    any Intake.next(stream) returned none { stream.has_stripped_by(@rules()) }
   }
 
   // Its record loses just the notes that they name.
   claim before Job.save(_, _, new_file) {
     any Intake.start returned stream {
       notes = stream.stripper.original.notes
-      kept = notes.filter(note => not is_forbidden(@stripped_by.rules, note))
+      kept = notes.filter(note => not is_forbidden(@rules(), note))
       notes.size - kept.size == new_file?.notes_lost
     }
   }
@@ -83,15 +96,18 @@ fn Job.rewrite(self, caller: SignedIn<Text>) -> Dump {
   claim Intake.start.calls.size <= 1
   claim before attachments.create { Intake.next never called and attachments.create never called }
 
+  // It counts against the limits of the application that the dump ends up under.
+  claim before attachments.create(_, owner) { owner == @to.name }
+
   var old_file = Reader(@dump.file)
-  var intake = Intake.start(@stripped_by.rules, @dump.file.blob.size, () => @read(edit old_file))
+  var intake = Intake.start(@rules(), @dump.file.blob.size, () => @read(edit old_file))
   notes_lost = intake.notes_lost()
 
   var is_new_file = true
-  tally = Tally(@stripped_by.rules)
+  tally = Tally(@rules())
   attachments.create(
     rules.caller(caller),
-    @app,
+    @to.name,
     database.upload_folder(),
     @dump.file.blob.size,
     () => {
@@ -107,9 +123,6 @@ fn Job.rewrite(self, caller: SignedIn<Text>) -> Dump {
     database,
     (state, _, file) => {
       bytes_masked = tally.collect(edit state)
-
-      // The search found something to change, so one of the two reads went wrong.
-      if notes_lost == 0 and bytes_masked == 0 { fail stored_file.unreadable() }
       @save(edit state, NewFile { file, notes_lost, bytes_masked })
     },
   )
@@ -123,41 +136,71 @@ fn Job.read(self, edit old_file: Reader) -> List<u8>? {
 }
 
 // Returns the dump's record as it is now. Fails if it's gone, or the rules have changed.
-fn Job.latest_record(self, state: State) -> Dump {
+pub fn Job.latest_record(self, state: State) -> Dump {
   claim if succeeds {
-    state.dumps.row((@app, @id)) == result and state.apps.row(@app) == @stripped_by
+    state.dumps.row((@from.name, @id)) == result and @has_same_rules(state)
   }
 
-  (dump, current) = dumps.find_with_rules(state, @app, @id)
-  if current != @stripped_by {
-    fail error.conflict("the rules changed meanwhile, so strip it again", code: "rules_changed")
+  (dump, current) = dumps.find_with_rules(state, @from.name, @id)
+  if current != @from.app or state.apps.get(@to.name) != @to.app {
+    action: error.Sentence = if @is_move() { "move" } else { "strip" }
+    fail error.conflict("the rules changed meanwhile, so {action} it again", code: "rules_changed")
   }
 
   dump
 }
 
+spec fn Job.has_same_rules(self, state: State) -> Bool {
+  state.apps.row(@from.name) == @from.app and state.apps.row(@to.name) == @to.app
+}
+
 fn Job.save(self, edit state: State, new_file: NewFile?) -> Dump {
   // The change that saves it finds the file that was read, and the rules that were used.
   claim before State.replace_dump(tables, app, id, stripped) {
-    app == @app
+    app == @from.name
+      and app == @to.name
       and id == @id
-      and tables.apps.row(app) == @stripped_by
+      and @has_same_rules(tables)
       and tables.dumps.row((app, id))?.file == @dump.file
       and stripped.file == (new_file?.file else @dump.file)
   }
 
-  // If it has another file, a request under these same rules has already done the job.
-  var dump = @latest_record(state)
-  if dump.file != @dump.file { return dump }
+  // For a move, a repeat's file will do too, since it has the same hash.
+  claim before State.move_dump(tables, from, to, id, moved) {
+    from == @from.name
+      and to == @to.name
+      and id == @id
+      and @has_same_rules(tables)
+      and tables.dumps.row((from, id))?.file.sha256 == @dump.file.sha256
+      and moved.file == (new_file?.file else @dump.file)
+  }
 
-  dump.rules_version = @stripped_by.rules_version
+  claim if succeeds and @is_move() { state.dumps.row((@to.name, @id)) == result }
+
+  var dump = @latest_record(state)
+  if @is_move() {
+    if dump.file.sha256 != @dump.file.sha256 { fail error.unavailable("the dump has changed") }
+  } else if dump.file != @dump.file {
+    return dump  // A request under these same rules has already done the job.
+  }
+
+  dump.rules_version = @to.app.rules_version
   if new_file is some(new) {
+    // A file that has lost nothing is an exact copy, unless the read went wrong.
+    is_copy = new.notes_lost == 0 and new.bytes_masked == 0
+    if is_copy and new.file.sha256 != dump.file.sha256 { fail stored_file.unreadable() }
+
     dump.file = new.file
     dump.notes_kept -= new.notes_lost
     dump.notes_stripped += new.notes_lost
     dump.bytes_masked += new.bytes_masked
   }
 
-  state.replace_dump(@app, @id, dump)
+  if @is_move() {
+    state.move_dump(@from.name, @to.name, @id, dump)
+  } else {
+    state.replace_dump(@to.name, @id, dump)
+  }
+
   dump
 }

@@ -96,6 +96,18 @@ pub fn strip_again(engineer: TestClient, uploaded: Reply) -> Reply {
   engineer.post("/apps/{uploaded.text_at("app")}/dumps/{uploaded.text_at("id")}/strip", "")
 }
 
+pub fn move_to(app: Str, engineer: TestClient, record: Reply) -> Reply {
+  engineer.post(
+    "/apps/{record.text_at("app")}/dumps/{record.text_at("id")}/move",
+    json.object().put("to", app).finish(),
+  )
+}
+
+pub fn ids_under(app: Str, engineer: TestClient, query: Str = "") -> List<Text> {
+  page = engineer.get("/apps/{app}/dumps{query}")
+  List.filled_by(page.int_at("dumps.size"), place => page.text_at("dumps.{place}.id"))
+}
+
 // This counts empty and unfinished files too, but not the store's own or the placeholder.
 pub fn count_dump_files() -> Int {
   names = io.list_names("data/blobs") catch e { panic("{e}") }

@@ -1,0 +1,157 @@
+// The ticket's cases for moving a dump, through the whole server.
+import codec
+import sha256
+import tasks
+import server/scenarios { Reply, TestClient, start }
+import ./samples { dump, note }
+import ./scenes {
+  add_engineer, damage_dump, download, ids_under, issue_key, log_in, move_to, send_dump,
+  strip_again, with_key, with_server,
+}
+
+with scenarios
+
+fn upload(rig: TestClient, app: Str, signature: Str) -> Reply {
+  notes = [note("CORE", 1, "regs"), note("ENV", 1, "HOME=/x")]
+  send_dump(rig, dump(notes, [copy "TOKEN=abc\0".bytes]), app, "1", signature)
+}
+
+fn stored_file() -> List<u8> { dump([note("CORE", 1, "regs")], [copy "TOKEN=***\0".bytes]) }
+
+// `a` is under "ed", and was uploaded between the two that are under "viewer".
+data Scene { admin: TestClient, rig: TestClient, b: Reply, a: Reply, c: Reply }
+
+fn with_dumps(run: fn(Scene)) {
+  with_server(() => {
+    admin = log_in("admin")
+    for app in ["ed", "viewer"] {
+      expect admin.put("/apps/{app}", `{"rules":[{"owner":"ENV"},{"mask":"TOKEN="}]}`).status()
+        == 200
+    }
+
+    expect admin.put("/apps/tools", `{"rules":[]}`).status() == 200
+    rig = with_key("rig-1", issue_key(admin, "rig-1"))
+    (b, a, c) = (upload(rig, "viewer", "b"), upload(rig, "ed", "a"), upload(rig, "viewer", "c"))
+    run(Scene { admin, rig, b, a, c })
+  })
+}
+
+fn ids_of(records: [Reply]) -> List<Text> { records.map(record => record.text_at("id")) }
+
+fn path_of(record: Reply) -> Text { "/apps/{record.text_at("app")}/dumps/{record.text_at("id")}" }
+
+fn Scene.has(self, record: Reply) -> Bool {
+  @admin.get(path_of(record)).body == record.body
+    and download(@admin, record).bytes() == stored_file()
+    and record.text_at("sha256") == codec.hex(sha256.sha256(stored_file()))
+}
+
+test "a moved dump keeps its record, and is listed by when it was uploaded" {
+  with_dumps(it => {
+    moved = move_to("viewer", it.admin, it.a)
+    expect moved.status() == 200
+    expect moved.body == it.a.body.replace(`"app":"ed"`, `"app":"viewer"`)
+    expect ["size", "notes_kept", "notes_stripped", "bytes_masked"].map(name => moved.int_at(name))
+      == [114, 1, 1, 3]
+
+    if each(false, true) { start([]) }
+    for query in ["", "?build=1"] {
+      expect ids_under("viewer", it.admin, query) == ids_of([it.c, it.a, it.b])
+      expect ids_under("ed", it.admin, query).is_empty()
+    }
+
+    for query in ["?signature=a", "?build=1&signature=a"] {
+      expect ids_under("viewer", it.admin, query) == ids_of([it.a])
+    }
+
+    expect it.has(moved)
+  })
+}
+
+test "under the old application, a moved dump gets 404" {
+  with_dumps(it => {
+    moved = move_to("viewer", it.admin, it.a)
+    for reply in [
+      it.admin.get(path_of(it.a)),
+      download(it.admin, it.a),
+      strip_again(it.admin, it.a),
+      move_to(each("ed", "viewer", "tools"), it.admin, it.a),
+      it.admin.delete(path_of(it.a)),
+    ] {
+      expect reply.status() == 404
+    }
+
+    expect it.has(moved)
+  })
+}
+
+test "a moved dump's repeats go to the new application, where an alike dump stays beside it" {
+  with_dumps(it => {
+    a = move_to("viewer", it.admin, it.a)
+    repeat = upload(it.rig, "viewer", "a")
+    expect repeat.status() == 200 and repeat.body == a.body
+
+    fresh = upload(it.rig, "ed", "a")
+    expect fresh.status() == 201 and fresh.text_at("id") != a.text_at("id")
+    d = move_to("viewer", it.admin, fresh)
+    expect d.status() == 200 and ids_under("viewer", it.admin) == ids_of([d, it.c, a, it.b])
+    expect upload(it.rig, "viewer", "a").body == a.body
+
+    // Rules that are looser bring nothing back.
+    in_tools = move_to("tools", it.admin, a)
+    expect in_tools.body == a.body.replace(`"app":"viewer"`, `"app":"tools"`) and it.has(in_tools)
+    expect it.admin.delete(path_of(in_tools)).status() == 204 and it.has(d)
+  })
+}
+
+test "a move that's refused, or is to where the dump already is, changes nothing" {
+  with_dumps(it => {
+    a = move_to("viewer", it.admin, it.a)
+    tag = download(it.admin, a).header("etag")
+
+    unknown = move_to("nope", it.admin, a)
+    expect unknown.status() == 404 and unknown.text_at("error") == "unknown_app"
+    expect it.admin.get("/apps/nope").status() == 404 and it.has(a)
+    for body in [`{}`, `{"to":"a b"}`, `{"to":""}`, `{"to":null}`, `{"to":1}`, ""] {
+      expect it.admin.post("{path_of(a)}/move", body).status() == 400 and it.has(a)
+    }
+
+    expect move_to("tools", it.rig, a).status() == 401 and it.has(a)
+
+    same = move_to("viewer", it.admin, a)
+    expect same.status() == 200 and same.body == a.body and it.has(a)
+    expect download(it.admin, a).header("etag") == tag
+  })
+}
+
+test "a damaged dump gets 503, and stays where it is" {
+  with_dumps(it => {
+    damage_dump(
+      it.c.text_at("id"),
+      each(:change_byte(110), :change_byte(0), :cut_short(110), :remove),
+    )
+    expect move_to("ed", it.admin, it.c).status() == 503
+    expect ids_under("viewer", it.admin) == ids_of([it.c, it.b])
+    expect ids_under("ed", it.admin) == ids_of([it.a])
+    expect move_to("viewer", it.admin, it.c).body == it.c.body
+  })
+}
+
+test "of two engineers who move a dump at once, one gets 200 and the other 404" {
+  with_dumps(it => {
+    _ = add_engineer(it.admin, "ann")
+    ann = log_in("ann")
+    (first, second) = simulate(
+      only: [],
+      () => tasks.all(() => move_to("ed", it.admin, it.b), () => move_to("tools", ann, it.b)),
+    )
+
+    expect [first.status(), second.status()].sorted() == [200, 404]
+    moved = if first.status() == 200 { first } else { second }
+    for app in ["ed", "viewer", "tools"] {
+      expect ids_under(app, ann).has(it.b.text_at("id")) == (app == moved.text_at("app"))
+    }
+
+    expect it.has(moved)
+  })
+}
