@@ -56,7 +56,10 @@ fn sign_in(request: http.SignInRequest) -> auth.SignIn<Text> {
   members.identify_caller(request, database.members())
 }
 
-fn main() {
+fn main() { serve(quota) }
+
+// Tests pass a quota that they can fill.
+fn serve(files: attachments.Options) {
   system.private_file_modes()  // Dumps hold programs' memory, which other users mustn't read.
   host = settings.host("HOST") else "127.0.0.1"
   port = settings.port("PORT") else 8080
@@ -69,7 +72,7 @@ fn main() {
   // Check the settings first, since opening the data may upgrade it, and that can't be undone.
   http_config.validate(host)
   folder = settings.path("DATA") else "data"
-  with saved_state.Store = database.open(saved_state.Options { files: quota }),
+  with saved_state.Store = database.open(saved_state.Options { files }),
       settings.Given = settings.give(DataFolder { path: folder }),
       settings.Given = settings.give(ReadingPort.choose(port)),
       Tickets = OpenTickets() {

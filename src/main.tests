@@ -2,10 +2,10 @@
 import net
 import server/access_test { Customer }
 import server/request_search
-import server/scenarios { TestClient, anonymous, served_routes }
+import server/scenarios { TestClient, anonymous, served_routes, start, wait }
 import ./scenes {
-  add_engineer, crash, issue_key, log_in, move_to, send_dump, set_up, strip_again, with_key,
-  with_server,
+  add_engineer, admin_settings, count_dump_files, crash, download, issue_key, log_in, move_to,
+  send_dump, set_up, strip_again, stripped_crash, with_key, with_server,
 }
 
 with scenarios
@@ -63,6 +63,40 @@ test "only the server itself can read through its second port, and the first has
       expect client.with_port(reading_port).get("/file").status() == 401
       expect client.get("/file").status() == 404
     }
+  })
+}
+
+fn serve_with(small_quota: attachments.Options) -> u8 {
+  serve(small_quota) catch e { panic("{e}") }
+  0
+}
+
+test "a moved dump takes up the new application's room, and frees the old one's" {
+  // Either of these has room for one dump.
+  (small_quota, refusal) = each(
+    (attachments.Options { max_bytes_per_owner: stripped_crash().size + 1 }, 403),
+    (attachments.Options { max_files_per_owner: 1 }, 507),
+  )
+
+  scenarios.run(() => serve_with(small_quota), settings: admin_settings, () => {
+    (admin, rig) = set_up()
+    _ = admin.put("/apps/viewer", `{"rules":[{"owner":"ENV"}]}`)
+    first = move_to("viewer", admin, send_dump(rig, crash()))
+    expect first.status() == 200
+    if each(false, true) { start([]) }
+
+    second = send_dump(rig, crash(), build: "2.0")
+    upload = send_dump(rig, crash(), "viewer", build: "2.0")
+    expect second.status() == 201 and upload.status() == refusal
+
+    move = move_to("viewer", admin, second)
+    expect move.status() == refusal and move.body == upload.body
+    wait(1s)
+    expect download(admin, second).bytes() == stripped_crash() and count_dump_files() == 2
+    expect move_to("editor", admin, second).status() == 200
+
+    expect admin.delete("/apps/viewer/dumps/{first.text_at("id")}").status() == 204
+    expect move_to("viewer", admin, second).status() == 200
   })
 }
 

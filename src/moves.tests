@@ -2,7 +2,9 @@
 import codec
 import sha256
 import tasks
-import server/scenarios { Reply, TestClient, start }
+import server/scenarios {
+  Reply, TestClient, count_files_containing, count_writes_containing, start, wait,
+}
 import ./samples { dump, note }
 import ./scenes {
   add_engineer, damage_dump, download, ids_under, issue_key, log_in, move_to, send_dump,
@@ -153,5 +155,50 @@ test "of two engineers who move a dump at once, one gets 200 and the other 404" 
     }
 
     expect it.has(moved)
+  })
+}
+
+// The ticket's cases end here. In these, the two applications' rules differ.
+
+test "a dump loses what the new application's rules name, though both are at the same version" {
+  with_dumps(it => {
+    whole = upload(it.rig, "tools", "a")
+    writes = (count_writes_containing("HOME=/x"), count_writes_containing("TOKEN=abc"))
+    moved = move_to("ed", it.admin, whole)
+    expect moved.text_at("id") == whole.text_at("id") and it.has(moved)
+    for name in ["rules_version", "notes_kept", "notes_stripped", "bytes_masked"] {
+      expect moved.int_at(name) == it.a.int_at(name)
+    }
+
+    wait(1s)
+    expect (count_writes_containing("HOME=/x"), count_writes_containing("TOKEN=abc")) == writes
+    expect count_files_containing("HOME=/x") == 0 and count_files_containing("TOKEN=abc") == 0
+  })
+}
+
+test "a move doesn't let out what the old application holds back" {
+  with_dumps(it => {
+    _ = it.admin.put("/apps/ed", `{"rules":[{"owner":"CORE"},{"mask":"TOK"}]}`)
+    expect download(it.admin, it.a).status() == 409
+    expect move_to("ed", it.admin, it.a).body == it.a.body
+
+    moved = move_to("tools", it.admin, it.a)
+    expect download(it.admin, moved).bytes() == dump([], [copy "TOK******\0".bytes])
+    expect ["rules_version", "notes_kept", "notes_stripped", "bytes_masked"].map(
+      name => moved.int_at(name)
+    ) == [1, 0, 2, 6]
+  })
+}
+
+test "after a move, only the new application's rules can hold a dump back" {
+  with_dumps(it => {
+    _ = it.admin.put("/apps/ed", `{"rules":[]}`)
+    moved = move_to("tools", it.admin, strip_again(it.admin, it.a))
+    _ = it.admin.put("/apps/ed", `{"rules":[{"owner":"CORE"}]}`)
+    expect it.has(moved)
+
+    // This is version 2, which the dump had under "ed".
+    _ = it.admin.put("/apps/tools", `{"rules":[{"owner":"CORE"}]}`)
+    expect download(it.admin, moved).status() == 409
   })
 }
