@@ -1,4 +1,4 @@
-// Runs drawn histories of one application beside a plain model of NOTES.md's rules. After each
+// Runs drawn histories of two applications beside a plain model of NOTES.md's rules. After each
 // step, every stored dump has to be listed and download just as the model says.
 import codec
 import sha256
@@ -11,7 +11,7 @@ with scenarios
 // Which of four notes a dump has, or which of four rules or masks an application has.
 type Choice = [Bool; 4]
 
-// A u8 picks one of the stored dumps.
+// A u8 picks one of the stored dumps. Rules and new uploads go to one application until a `switch`.
 type Step =
   | set_rules(Choice)
   | set_masks(Choice)
@@ -19,6 +19,8 @@ type Step =
   | resend(u8)
   | strip(u8)
   | strip_all
+  | move(u8)
+  | switch
   | damage(u8, Damage)
   | restart
 
@@ -55,7 +57,12 @@ fn Contents.file(self, gap: Str = "") -> List<u8> {
   dump(@notes, [@memory], gap, is_reversed: true)
 }
 
+const app_names: List<Text> = ["editor", "viewer"]
+
+type AppIndex = Int where 0 <= it <= 1
+
 data Stored {
+  app: AppIndex,
   id: Text,
   received_at: Text,
   rules_version: Int,
@@ -64,10 +71,11 @@ data Stored {
   is_damaged: Bool = false,
 }
 
-fn Stored.path(self) -> Text { "/apps/editor/dumps/{@id}" }
+fn Stored.path(self) -> Text { "/apps/{app_names[@app]}/dumps/{@id}" }
 
 fn Stored.check_record(self, reply: Reply, at: Str = "") {
   file = @now.file()
+  expect reply.text_at("{at}app") == app_names[@app]
   expect reply.text_at("{at}id") == @id and reply.text_at("{at}received_at") == @received_at
   expect reply.int_at("{at}rules_version") == @rules_version
   expect reply.int_at("{at}notes_kept") == @now.notes.size
@@ -77,21 +85,26 @@ fn Stored.check_record(self, reply: Reply, at: Str = "") {
   expect reply.text_at("{at}sha256") == codec.hex(sha256.sha256(file))
 }
 
-// The oldest dump comes first.
-data Model {
-  admin: TestClient,
-  rig: TestClient,
+data App {
   rules: Choice = [true, false, false, false],
   masks: Choice = [false; 4],
   rules_version: Int = 1,
-  dumps: List<Stored> = [],
 }
 
-fn Model.stripped(self, contents: Contents) -> Contents {
+fn App.stripped(self, contents: Contents) -> Contents {
   Contents {
     notes: contents.notes.filter(it => not is_named_by(@rules, it)),
     memory: masked(contents.memory, chosen(@masks, all_masks)),
   }
+}
+
+// The oldest dump comes first.
+data Model {
+  admin: TestClient,
+  rig: TestClient,
+  apps: List<App> = [App {}, App {}],
+  in_use: AppIndex = 0,
+  dumps: List<Stored> = [],
 }
 
 fn Model.pick(self, number: u8) -> Size? {
@@ -100,15 +113,20 @@ fn Model.pick(self, number: u8) -> Size? {
 
 fn Model.take_step(edit self, step: Step) {
   match step {
-    :set_rules(choice) => @set_rules(choice, @masks)
-    :set_masks(choice) => @set_rules(@rules, choice)
-    :upload(choice, has_star) => @upload(Contents {
+    :set_rules(choice) => @set_rules(choice, @apps[@in_use].masks)
+    :set_masks(choice) => @set_rules(@apps[@in_use].rules, choice)
+    :upload(choice, has_star) => @upload(@in_use, Contents {
       notes: chosen(choice, all_notes()),
       memory: memory_with(if has_star { "a*" } else { "ab" }),
     })
-    :resend(number) => @upload(@dumps[@pick(number) else return].sent)
+    :resend(number) => {
+      stored = @dumps[@pick(number) else return]
+      @upload(stored.app, stored.sent)
+    }
     :strip(number) => @strip(@pick(number) else return)
     :strip_all => for index in 0..@dumps.size { @strip(index) }
+    :move(number) => @move(@pick(number) else return)
+    :switch => @in_use = 1 - @in_use
     :damage(number, how) => {
       edit stored = @dumps[@pick(number) else return]
       if not stored.is_damaged { damage_dump(stored.id, how) }
@@ -121,22 +139,23 @@ fn Model.take_step(edit self, step: Step) {
 fn Model.set_rules(edit self, rules: Choice, masks: Choice) {
   mask_rules = chosen(masks, all_masks).map(mask => "\{\"mask\":\"{mask}\"\}")
   listed = (mask_rules + chosen(rules, all_rules)).join(",")
-  expect @admin.put("/apps/editor", "\{\"rules\":[{listed}]\}").status() == 200
-  if (rules, masks) != (@rules, @masks) { @rules_version += 1 }
-  (@rules, @masks) = (rules, masks)
+  expect @admin.put("/apps/{app_names[@in_use]}", "\{\"rules\":[{listed}]\}").status() == 200
+  edit app = @apps[@in_use]
+  if (rules, masks) != (app.rules, app.masks) { app.rules_version += 1 }
+  (app.rules, app.masks) = (rules, masks)
 }
 
-fn Model.upload(edit self, sent: Contents) {
-  reply = send_dump(@rig, sent.file(gap: "--"))
-  now = @stripped(sent)
-  if @dumps.find_where(stored => stored.now == now) is some(first) {
-    @dumps[first] = Stored { ..@dumps[first], rules_version: @rules_version, is_damaged: false }
+fn Model.upload(edit self, app: AppIndex, sent: Contents) {
+  reply = send_dump(@rig, sent.file(gap: "--"), app_names[app])
+  (now, rules_version) = (@apps[app].stripped(sent), @apps[app].rules_version)
+  if @dumps.find_where(stored => stored.app == app and stored.now == now) is some(first) {
+    @dumps[first] = Stored { ..@dumps[first], rules_version, is_damaged: false }
     expect reply.status() == 200
     @dumps[first].check_record(reply)
   } else {
     expect reply.status() == 201
     (id, received_at) = (reply.text_at("id"), reply.text_at("received_at"))
-    @dumps.push(Stored { id, received_at, rules_version: @rules_version, sent, now })
+    @dumps.push(Stored { app, id, received_at, rules_version, sent, now })
   }
 }
 
@@ -146,8 +165,27 @@ fn Model.strip(edit self, index: Size) {
   expect reply.status() == if stored.is_damaged { 503 } else { 200 }
   if stored.is_damaged { return }
 
-  @dumps[index] = Stored { ..stored, rules_version: @rules_version, now: @stripped(stored.now) }
+  app = @apps[stored.app]
+  @dumps[index] = Stored {
+    ..stored,
+    rules_version: app.rules_version,
+    now: app.stripped(stored.now),
+  }
+
   @dumps[index].check_record(reply)
+}
+
+fn Model.move(edit self, index: Size) {
+  stored = @dumps[index]
+  to: AppIndex = 1 - stored.app
+  reply = @admin.post("{stored.path()}/move", "\{\"to\":\"{app_names[to]}\"\}")
+  expect reply.status() == if stored.is_damaged { 503 } else { 200 }
+  if stored.is_damaged { return }
+
+  now = @apps[to].stripped(@apps[stored.app].stripped(stored.now))
+  @dumps[index] = Stored { ..stored, app: to, rules_version: @apps[to].rules_version, now }
+  @dumps[index].check_record(reply)
+  expect @admin.get(stored.path()).status() == 404
 }
 
 fn Model.check_download(self, stored: Stored, edit tags: Map<Text, Text>) {
@@ -160,7 +198,7 @@ fn Model.check_download(self, stored: Stored, edit tags: Map<Text, Text>) {
 
   if stored.is_damaged {
     expect whole.status() == 503 and resumed.status() == 503
-  } else if @stripped(stored.now) != stored.now {
+  } else if @apps[stored.app].stripped(stored.now) != stored.now {
     for reply in [whole, resumed] {
       expect reply.status() == 409 and reply.text_at("error") == "needs_stripping"
     }
@@ -170,18 +208,22 @@ fn Model.check_download(self, stored: Stored, edit tags: Map<Text, Text>) {
   }
 }
 
-test "after any history, each dump is listed and downloads as the model says" (steps: [Step; 32]) {
+test "after any history, each dump is listed and downloads as the model says" (steps: [Step; 40]) {
   set_time_limit(3m)
   with_server(() => {
     (admin, rig) = set_up()
+    expect admin.put("/apps/viewer", `{"rules":[{"owner":"ENV"}]}`).status() == 200
     var model = Model { admin, rig }, tags = Map<Text, Text>()
     for step in steps {
       model.take_step(step)
-      listed = admin.get("/apps/editor/dumps")
-      expect listed.int_at("dumps.size") == model.dumps.size
-      for place, stored in model.dumps.reversed() {
-        stored.check_record(listed, "dumps.{place}.")
-        model.check_download(stored, edit tags)
+      for app, name in app_names {
+        listed = admin.get("/apps/{name}/dumps")
+        expected = model.dumps.filter(stored => stored.app == app).reversed()
+        expect listed.int_at("dumps.size") == expected.size
+        for place, stored in expected {
+          stored.check_record(listed, "dumps.{place}.")
+          model.check_download(stored, edit tags)
+        }
       }
     }
   })

@@ -6,7 +6,7 @@ import server/scenarios {
 }
 import ./samples { dump, note }
 import ./scenes {
-  count_dump_files, damage_dump, download, send_dump, set_up, strip_again, with_server,
+  count_dump_files, damage_dump, download, move_to, send_dump, set_up, strip_again, with_server,
 }
 
 with scenarios
@@ -216,9 +216,11 @@ test "damage to any byte of the file gets 503, and changes nothing" {
     // The store's own 20 bytes follow the dump's.
     stored = List.filled_by(file.size + 20, at => send_dump(rig, file, build: "{at}"))
     _ = admin.put("/apps/editor", auxv_rule)
+    _ = admin.put("/apps/viewer", `{"rules":[{"mask":"KEY="}]}`)
     for at, record in stored {
       damage_dump(record.text_at("id"), :change_byte(at))
       expect strip_again(admin, record).status() == 503 and download(admin, record).status() == 503
+      expect move_to("viewer", admin, record).status() == 503
       expect admin.get(path_of(record)).body == record.body
     }
 

@@ -58,5 +58,9 @@ test "a stripped dump is the one that would have been written without those note
   rules = [Rule { owner: "ENV" }, Rule { owner: "CORE", note_type: 1 }, Rule { note_type: 2 }]
   kept = notes.filter(it => (it.owner, it.note_type) is ("CORE", 0) | ("LINUX", 0 | 1))
   file = dump(notes, segments, gap: each("", "padding"), is_reversed: is_reversed)
-  expect strip(file, rules, chunk_size) == dump(kept, segments, is_reversed: is_reversed)
+  stored = strip(file, rules, chunk_size)
+  expect stored == dump(kept, segments, is_reversed: is_reversed)
+
+  // A move that takes nothing from a dump has to give the same bytes again.
+  expect strip(stored, rules, chunk_size) == stored
 }
