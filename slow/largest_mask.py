@@ -1,8 +1,9 @@
 #!/usr/bin/env python3
-"""With 20 masks or 200, the largest dump is uploaded, held back and masked again in a minute each.
+"""With 20 masks or 200, the largest dump is uploaded, held back, masked again and moved.
 
-Its memory is full of near misses, and the secret that holds it back is in its very last bytes.
-It takes two minutes and 8 GiB of disk. Run it in an empty folder, with PROGRAM and PORT set.
+Each step has a minute. Its memory is full of near misses, and the secret that holds it back is in
+its very last bytes.
+It takes three minutes and 8 GiB of disk. Run it in an empty folder, with PROGRAM and PORT set.
 """
 import concurrent.futures
 import contextlib
@@ -15,7 +16,7 @@ import time
 sys.path.insert(0, str(pathlib.Path(__file__).parent.parent / "test"))
 from dump_format import head, head_size
 from harness import FORM_END, FORM_START, begin_upload, download, end_upload, is_held_back
-from harness import send, server, set_up, strip_again
+from harness import move_to_viewer, path_of, send, server, set_up, strip_again
 
 size = (4 << 30) - len(FORM_START) - len(FORM_END)
 
@@ -74,12 +75,16 @@ def try_masks(count, pool):
         stripped = strip_again(token, record)
     assert stripped["bytes_masked"] == 5, stripped
 
-    received, response = hashlib.sha256(), download(token, record)
+    with within_a_minute("moving it"):
+        moved = move_to_viewer(token, record, [{"mask": mask + "!"} for mask in masks])
+    assert moved["sha256"] == stripped["sha256"], moved
+
+    received, response = hashlib.sha256(), download(token, moved)
     for chunk in chunks(masks, b"***", b"**"):
         assert response.read(len(chunk)) == chunk
         received.update(chunk)
     assert response.read() == b"" and stripped["sha256"] == received.hexdigest()
-    send("DELETE", f"/apps/editor/dumps/{record['id']}", token)
+    send("DELETE", path_of(moved), token)
 
 
 with server(), concurrent.futures.ThreadPoolExecutor(1) as pool:

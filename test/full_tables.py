@@ -5,7 +5,7 @@ import random
 import time
 
 from dump_format import dump, head, head_size
-from harness import download, is_held_back, send, server, set_up, strip_again, upload
+from harness import download, is_held_back, move_to_viewer, send, server, set_up, strip_again, upload
 
 FULL = 65_536
 owners = [b"%032d" % i for i in range(400)]
@@ -37,6 +37,11 @@ with server():
         records = list(pool.map(lambda _: strip_again(token, record), range(8)))
     assert [stripped["notes_stripped"] for stripped in records] == [1] * 8, records
     assert download(token, record).read() == dump(notes[:-1], segments)
+
+    began = time.monotonic()
+    moved = move_to_viewer(token, record, misses + [{"type": FULL - 2}])
+    print(f"moving it took {time.monotonic() - began:.2f} s")
+    assert download(token, moved).read() == dump(notes[:-2], segments)
 
     # The slowest refusal has its ranges in no order, and only the last entry is bad.
     offsets = [head_size(FULL, FULL) + i for i in range(2 * FULL)]

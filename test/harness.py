@@ -82,17 +82,27 @@ def upload(key, file):
     return end_upload(connection)
 
 
+def path_of(record):
+    return f"/apps/{record['app']}/dumps/{record['id']}"
+
+
 def download(token, record):
-    return send("GET", f"/apps/editor/dumps/{record['id']}/file", token)
+    return send("GET", f"{path_of(record)}/file", token)
 
 
 def is_held_back(token, record):
-    response = request("GET", f"/apps/editor/dumps/{record['id']}/file", token)
+    response = request("GET", f"{path_of(record)}/file", token)
     return response.status == 409 and json.load(response)["error"] == "needs_stripping"
 
 
 def strip_again(token, record):
-    return json.load(send("POST", f"/apps/editor/dumps/{record['id']}/strip", token))
+    return json.load(send("POST", f"{path_of(record)}/strip", token))
+
+
+def move_to_viewer(token, record, rules):
+    """Gives the application "viewer" these rules first."""
+    send("PUT", "/apps/viewer", token, {"rules": rules})
+    return json.load(send("POST", f"{path_of(record)}/move", token, {"to": "viewer"}))
 
 
 def is_on_disk(text):

@@ -1,5 +1,5 @@
 #!/usr/bin/env python3
-"""The largest dump is held back and stripped again, within a request's usual memory limit."""
+"""The largest dump is held back, stripped again and moved, within a request's usual memory limit."""
 import hashlib
 import os
 import pathlib
@@ -9,7 +9,7 @@ import time
 
 from dump_format import head, head_size
 from harness import FORM_END, FORM_START, begin_upload, download, end_upload, is_held_back
-from harness import send, server, set_up, strip_again, wait_until
+from harness import move_to_viewer, send, server, set_up, strip_again, wait_until
 
 if shutil.disk_usage(".").free < 16 << 30:
     pathlib.Path(os.environ["SKIP_FILE"]).write_text("it needs 16 GiB of free disk")
@@ -50,8 +50,13 @@ with server():
     assert strip_again(token, record) == stripped
     print(f"stripping with nothing to lose took {time.monotonic() - began:.1f} s")
 
-    received, response = hashlib.sha256(), download(token, record)
+    began = time.monotonic()
+    moved = move_to_viewer(token, record, [{"mask": "A_TOKEN_THAT_ISNT_THERE="}])
+    assert moved == dict(stripped, app="viewer", rules_version=1), moved
+    print(f"moving took {time.monotonic() - began:.1f} s")
+
+    received, response = hashlib.sha256(), download(token, moved)
     while chunk := response.read(1 << 20):
         received.update(chunk)
     assert received.digest() == expected.digest()
-    wait_until(lambda: bytes_stored() < 5 << 30, "the old file is still there")
+    wait_until(lambda: bytes_stored() < 5 << 30, "an old file is still there")

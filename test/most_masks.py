@@ -5,7 +5,7 @@ import random
 import time
 
 from dump_format import dump
-from harness import download, is_held_back, send, server, set_up, strip_again, upload
+from harness import download, is_held_back, move_to_viewer, send, server, set_up, strip_again, upload
 
 FULL = 65_536
 letters = [chr(code) for code in range(0x80, 0x800)]
@@ -32,4 +32,13 @@ with server(), concurrent.futures.ThreadPoolExecutor(8) as pool:
     records = list(pool.map(lambda _: strip_again(token, record), range(8)))
     assert [stripped["bytes_masked"] for stripped in records] == [6 * FULL] * 8, records
     assert download(token, record).read() == file_with(200)
+
+    # A move has both applications' masks, so it can have 400.
+    others = ["".join(random.Random(i).choices(letters, k=50)) for i in range(200, 400)]
+    segments = [(i << 12, others[i % 200].encode() + b"secret") for i in range(FULL)]
+    status, record = upload(key, dump([], segments))
+    assert status == 201 and record["bytes_masked"] == 0, record
+    moved = move_to_viewer(token, record, [{"mask": mask} for mask in others])
+    assert moved["bytes_masked"] == 6 * FULL, moved
+    assert download(token, moved).read() == dump([], segments).replace(b"secret", b"******")
     print(f"it all took {time.monotonic() - began:.2f} s")

@@ -1,5 +1,5 @@
 #!/usr/bin/env python3
-"""A dump that was stored before there were mask rules can be downloaded, held back and masked.
+"""A dump that was stored before there were mask rules can be downloaded, held back, masked and moved.
 
 before_masks.tar.xz is a data folder that the last build without them wrote. It has one dump, which
 was uploaded under the rule {"owner": "ENV"}.
@@ -9,7 +9,8 @@ import pathlib
 import tarfile
 
 from dump_format import dump
-from harness import download, is_held_back, is_on_disk, log_in, send, server, strip_again, wait_until
+from harness import download, is_held_back, is_on_disk, log_in, move_to_viewer, send, server
+from harness import strip_again, wait_until
 
 
 def file_with(token):
@@ -30,3 +31,6 @@ with server():
     assert strip_again(token, record)["bytes_masked"] == 3
     assert download(token, record).read() == file_with(b"***")
     wait_until(lambda: not is_on_disk(b"TOKEN=abc"), "the old file is still there")
+
+    moved = move_to_viewer(token, record, [])
+    assert moved["bytes_masked"] == 3 and download(token, moved).read() == file_with(b"***"), moved
