@@ -30,6 +30,11 @@ fn Job.is_move(self) -> Bool { @from.name != @to.name }
 
 // A move mustn't let out what the old application holds back, or bring in what the new one forbids.
 fn Job.rules(self) -> List<Rule> {
+  claim every rule: Rule {
+    result.has(rule)
+      == (@to.app.rules.has(rule) or (@from.name != @to.name and @from.app.rules.has(rule)))
+  }
+
   if @is_move() { @from.app.rules + @to.app.rules } else { @to.app.rules }
 }
 
@@ -172,7 +177,7 @@ fn Job.save(self, edit state: State, new_file: NewFile?) -> Dump {
       and id == @id
       and @has_same_rules(tables)
       and tables.dumps.row((from, id))?.file.sha256 == @dump.file.sha256
-      and moved.file == (new_file?.file else @dump.file)
+      and if new_file is some(new) { moved.file == new.file }
   }
 
   claim if succeeds and @is_move() { state.dumps.row((@to.name, @id)) == result }
