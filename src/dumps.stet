@@ -106,6 +106,7 @@ fn needs_stripping(dump: Dump, current: App) -> Bool {
   }
 
   claim before Reader.new(file) { file == dump.file and Reader.new never called }
+  claim never uses http.ServerTransport  // So what it reads isn't sent to the client.
 
   // With no mask, its table is enough.
   claim if succeeds

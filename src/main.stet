@@ -2,6 +2,7 @@
 // and stores the rest for engineers. NOTES.md lists the rules that must always hold.
 
 import cores
+import net
 import settings
 import system
 import server/attachments
@@ -27,9 +28,18 @@ claim never uses State.move_dump except [restripping.Job.save]
 claim never uses uploads.add_dump except [uploads.upload]
 claim never uses restripping.Job.save except [restripping.Job.run]
 
-// And these cover every dump that's sent, but for those that the server sends to itself.
+// And these cover every dump that's sent, to an engineer or through the second port.
 claim never uses attachments.send except [dumps.send_unless_held_back, stored_file.send_to_reader]
 claim never uses dumps.send_unless_held_back except [dumps.send_file]
+claim never uses attachments.show
+claim never uses http.Router.on_port except [stored_file.add_routes]
+claim never uses stored_file.send_to_reader except [stored_file.add_routes]
+
+// Only the server's own reading issues tickets or calls that port. It reads just to search a dump
+// or to rewrite it, and neither can send what it reads.
+claim never uses Tickets except [stored_file.Reader.new, Tickets.file_for, Tickets.remove]
+claim never uses net.Net.connect except [stored_file.Reader.new]
+claim never uses stored_file.Reader.new except [dumps.needs_stripping, restripping.Job.run]
 
 // Each application's quota. The library's default would be less than one large dump.
 const quota = attachments.Options { max_bytes_per_owner: 1 << 40, max_files_per_owner: 1_000_000 }

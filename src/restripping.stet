@@ -63,6 +63,7 @@ pub fn Job.run(self, caller: SignedIn<Text>) -> Dump {
   }
 
   claim never uses files except [Job.rewrite, saved_state.Store]
+  claim never uses http.ServerTransport  // So what it reads isn't sent to the client.
 
   // A file counts against the application that it was stored for, so a move always makes a new one.
   if @is_move() or @is_needed() { return @rewrite(caller) }

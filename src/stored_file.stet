@@ -35,19 +35,61 @@ pub fn ReadingPort.choose(main_port: net.Port) -> ReadingPort {
 // The files that are being read, by their tickets' hashes.
 pub type OpenTickets { files: Map<Text, File> = Map() }
 
-pub fn OpenTickets.new() -> OpenTickets { OpenTickets {} }
+// By these four claims, a ticket finds the file that it was added with until it's removed, and
+// any other finds none.
+pub fn OpenTickets.new() -> OpenTickets {
+  claim result.files.is_empty()
 
-fn OpenTickets.add(edit self, hash: Str, file: File) { @files[hash] = file }
+  OpenTickets {}
+}
 
-fn OpenTickets.remove(edit self, hash: Str) { _ = @files.swap_remove(hash) }
+fn OpenTickets.add(edit self, hash: Str, file: File) {
+  claim every key: Text {
+    @files.get(key) == if key == hash { some(file) } else { (old @files).get(key) }
+  }
 
-fn OpenTickets.file_for(self, hash: Str) -> File? { @files.get(hash) }
+  @files[hash] = file
+}
+
+fn OpenTickets.remove(edit self, hash: Str) {
+  claim every key: Text {
+    @files.get(key) == if key == hash { none } else { (old @files).get(key) }
+  }
+
+  _ = @files.swap_remove(hash)
+}
+
+fn OpenTickets.file_for(self, hash: Str) -> File? {
+  claim result == @files.get(hash)
+
+  @files.get(hash)
+}
 
 pub locked port Tickets = OpenTickets { add, remove, file_for }
 
 unique type Ticket { hash: Text } cleanup Tickets.remove(hash)
 
+// The second port's caller. The main port's are of another type, so neither port can be given the
+// other's routes.
+type Bearer { ticket_hash: Text }
+
+spec fn is_reading_port(port: net.Port?) -> Bool {
+  any settings.Given<ReadingPort>.get returned given { port == given.number }
+}
+
 pub fn add_routes(edit router: http.Router<Text>) {
+  // It opens one port, to this machine alone, and that has one route, which asks for a ticket.
+  claim before http.Router<Text>.on_port(_, host, port) {
+    host == "127.0.0.1" and is_reading_port(port) and http.Router.on_port never called
+  }
+
+  claim before http.Router.adds(_, route, _) {
+    route.text == "GET /file" and route.entry is :credential
+  }
+
+  // It adds nothing to the main port.
+  claim http.Router<Text>.adds never called
+
   port = settings.Given<ReadingPort>.get().number
   router.on_port("127.0.0.1", port, sign_in, side => {
     options = http.Options { write_timeout: max_silence }
@@ -55,16 +97,32 @@ pub fn add_routes(edit router: http.Router<Text>) {
   })
 }
 
-fn sign_in(request: http.SignInRequest) -> auth.SignIn<Text> {
+fn sign_in(request: http.SignInRequest) -> auth.SignIn<Bearer> {
+  claim last auth.by_hash_with_id<Bearer> returned found and identical(found, result)
+
   // allow(refused): This port's one route only reads.
-  auth.by_hash(request.bearer(), digest => {
-    hash = codec.hex(digest)
-    if Tickets.file_for(hash) is none { :unknown } else { :found(hash, 0) }
-  })
+  auth.by_hash_with_id(request.bearer(), find_bearer, bearer => bearer.ticket_hash)
 }
 
-pub fn send_to_reader(reader: SignedIn<Text>, edit out: http.Stream, request: Request) {
-  file = error.found(Tickets.file_for(reader.id))
+fn find_bearer(take digest: [u8; 32]) -> auth.LookupResult<Bearer> {
+  // A caller is known by the hash of the ticket that they showed, and only while it's open.
+  claim if result is :found(bearer, _) {
+    bearer.ticket_hash == codec.hex(digest)
+      and Tickets.file_for(bearer.ticket_hash) returned some(_)
+  }
+
+  ticket_hash = codec.hex(digest)
+  if Tickets.file_for(ticket_hash) is none { :unknown } else { :found(Bearer { ticket_hash }, 0) }
+}
+
+fn send_to_reader(reader: SignedIn<Bearer>, edit out: http.Stream, request: Request) {
+  claim before attachments.send(_, _, file, _, _, _) {
+    last Tickets.file_for(reader.id.ticket_hash) returned issued_for and issued_for == file
+  }
+
+  claim never uses files except [attachments.send]
+
+  file = error.found(Tickets.file_for(reader.id.ticket_hash))
   attachments.send(
     request,
     database.upload_folder(),
@@ -78,6 +136,19 @@ pub fn send_to_reader(reader: SignedIn<Text>, edit out: http.Stream, request: Re
 pub type Reader { ticket: Ticket, connection: net.Conn, left: Size, arrived: List<u8> }
 
 pub fn Reader.new(file: File) -> Reader {
+  // It issues one ticket, which is for this file and is made of 32 random bytes.
+  claim before Tickets.add(hash, issued_for) {
+    issued_for == file
+      and Tickets.add never called
+      and any Random.bytes(size) returned secret {
+        size == 32 and hash == codec.hex(sha256.sha256(codec.hex(secret)))
+      }
+  }
+
+  // It connects only to the second port.
+  claim before net.connect(host, port) { host == "127.0.0.1" and is_reading_port(port) }
+  claim never uses net.Net.connect except [net.connect]
+
   token = codec.hex(Random.bytes(32))
   ticket = Ticket { hash: codec.hex(sha256.sha256(token)) }
   Tickets.add(ticket.hash, file)
