@@ -77,6 +77,18 @@ This strips all of an application's dumps that were stored under older rules, a 
 
 It's safe to run again. The disk needs room for a second copy of the dump that's being stripped.
 
+## When a dump is under the wrong application
+Move it. It keeps its id, build, signature, machine and `received_at`:
+
+    curl --oauth2-bearer $token $api/apps/editor/dumps/$id/move --json '{"to": "viewer"}'
+
+**On its way, it's stripped and masked by both applications' rules, which can't be undone.** So a
+move neither lets out a dump that's held back, nor brings in what the new application forbids. If a
+rule is a mistake, remove it first.
+
+The file is copied, so the disk needs room for a second one. That takes about 4 s for each GiB, or
+as long as stripping does for memory that's packed with either application's prefixes.
+
 ## Routes
 
 | Route | Who | What it does |
@@ -86,6 +98,7 @@ It's safe to run again. The disk needs room for a second copy of the dump that's
 | `GET`, `DELETE /apps/:app/dumps/:id` | an engineer | Shows a dump's record, or deletes it and its file |
 | `GET /apps/:app/dumps/:id/file` | an engineer | Downloads the stripped dump, or gets 409 `needs_stripping` if the current rules would change it |
 | `POST /apps/:app/dumps/:id/strip` | an engineer | Strips and masks a stored dump by the current rules, for good, and shows its record. It takes no body |
+| `POST /apps/:app/dumps/:id/move` | an engineer | Moves a dump to the application `to`, and shows its record there. It's stripped and masked by both applications' rules |
 | `PUT /apps/:app` | an engineer | Adds an application, or replaces its `rules`. Each has an `owner`, a `type` or both, or else a `mask` of 3 to 100 bytes with no NUL or `*` |
 | `GET /apps`, `GET /apps/:app` | an engineer | Shows applications and their rules |
 | `POST /machines/:machine/keys` | an engineer | Makes a key, given their `password`. It's shown only once |
@@ -154,29 +167,50 @@ file has no note that they match and, if they have a mask, no byte that they'd c
   that was opened, and the application those very rules, in the change that saves it.
 - It hands the store each chunk unchanged, and writes no other file. It saves a dump with its old
   file only if the rules match none of its notes, and would change none of its bytes.
-- No code but this and a repeat can change a stored dump.
+- No code but this, a move and a repeat can change a stored dump.
+
+**A move** is proved to use that stream too, with every rule of the two applications and no other:
+- It saves a dump only once the stream has ended cleanly, and with a new file that's stored for the
+  application that was asked for. The dump still has the hash of the file that was opened, and both
+  applications those very rules, in the change that saves it.
+- That one change takes the dump from the old application, and adds it to the new one under the same
+  id. That no id is under two applications is checked at every change.
+
+**The second port** is proved to be no way round the download route:
+- It's opened on 127.0.0.1, with one route, which isn't on the main port. That sends only the file
+  which the caller's ticket was issued for, and only if the ticket is still open.
+- Only the server's own reader issues tickets. Each is 32 random bytes, and is for the one file that
+  the reader was asked for.
+- Nothing else in the server connects to the port. The reader is used only to search a dump before a
+  download, or to strip or move it, and that code can't send the client what it reads.
+- No other code sends a stored file, but for the download route.
 
 **For every route,** it's proved that changed rules get a new version, and that a dump is saved only
-under the current one. A stored dump keeps its build, signature, machine and `received_at`. Its
-`notes_kept` can only fall, by as much as `notes_stripped` rises, and its `bytes_masked` can only
-rise. Its hash changes only if one of those does. Those are checked at every change too. It's also
-proved that every route but `/login` and `/healthz` asks for a token or a key.
+under the current one. A stored dump keeps its build, signature, machine and `received_at`, even
+when it's moved. Its `notes_kept` can only fall, by as much as `notes_stripped` rises, and its
+`bytes_masked` can only rise. Its hash changes only if one of those does. Those are checked at every
+change too. It's also proved that every route but `/login` and `/healthz` asks for a token or a key.
 
 The proofs stop there, and these are only tested:
 - That the bytes which the proofs call the upload are the form's whole file, and that the store
   saves what it's handed as that record's file.
-- That a stored file is read back whole and in order, that damage to it gets 503, and that the port
-  which it's read through refuses anyone else. That port holds no dump back. The store checks each
-  byte before it sends it there, and the loopback connection is trusted not to change it.
+- That a stored file is read back whole and in order, and that damage to it gets 503. The store
+  checks each byte before it sends it to the reader, and the loopback connection is trusted to keep
+  it unchanged and private.
+- That the library turns away a caller of the second port who has no ticket, and that a ticket ends
+  with its reader.
 - That a dump which the rules wouldn't change downloads, that a repeat mends a damaged one, and what
-  a record shows after either kind of change. Drawn histories of rules, masks, uploads, stripping,
-  damage and restarts check those against a model.
+  a record shows after any kind of change. Drawn histories of rules, masks, uploads, stripping,
+  moves, damage and restarts check those against a model.
 - That the stream's count of masked bytes reaches its own record, through crashes and with several
   callers at once.
 - That a data folder from before there were mask rules still works.
 - That replacing a file leaves the old file and record or the new ones, and no spare file. It's
   tried with kills, power cuts, a failing disk and SIGTERM.
-- What stripping again answers when it meets a new rule, a deletion or another engineer.
+- That a move leaves the whole dump under one application, and no spare file. It's tried in the same
+  ways.
+- That a sound dump does get moved, and then counts toward the new application's repeats and limits.
+- What stripping again or a move answers when it meets a new rule, a deletion or another engineer.
 - That a sound dump gets past the form and the store, however large its parts are and however slowly
   they arrive.
 - That the rules which an engineer sends are the ones saved.
@@ -192,6 +226,6 @@ The proofs stop there, and these are only tested:
 - Which uploads count as repeats, and that the older of two alike dumps answers.
 - Listing, downloading, and a record's build, signature and counts of notes.
 - The largest dump, the largest stripped note and the fullest tables, through the built server. The
-  largest dump and the fullest tables are also held back and stripped again, and so is a full table
-  under 200 masks. slow/largest_mask.py times the largest dump under masks, and the gate doesn't run
-  it.
+  largest dump and the fullest tables are also held back, stripped again and moved, and so is a
+  full table under 200 masks. slow/largest_mask.py times the largest dump under masks, and the gate
+  doesn't run it.
