@@ -2,6 +2,7 @@
 // and stores the rest for engineers. NOTES.md lists the rules that must always hold.
 
 import cores
+import io
 import net
 import settings
 import system
@@ -31,9 +32,20 @@ claim never uses restripping.Job.save except [restripping.Job.run]
 // And these cover every dump that's sent, to an engineer or through the second port.
 claim never uses attachments.send except [dumps.send_unless_held_back, stored_file.send_to_reader]
 claim never uses dumps.send_unless_held_back except [dumps.send_file]
-claim never uses attachments.show
-claim never uses http.Router.on_port except [stored_file.add_routes]
 claim never uses stored_file.send_to_reader except [stored_file.add_routes]
+claim never uses http.Router.on_port except [stored_file.add_routes]
+
+// No route can get at a stored file's bytes in another way.
+claim never uses files except [
+  attachments.send,
+  attachments.create,
+  saved_state.Store,
+  saved_state.Database.open,
+  saved_state.Database.attend,
+  http.serve,
+  io.sync,
+  state.remove_empty_files,
+]
 
 // Only the server's own reading issues tickets or calls that port. It reads just to search a dump
 // or to rewrite it, and neither can send what it reads.
