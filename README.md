@@ -86,8 +86,8 @@ Move it. It keeps its id, build, signature, machine and `received_at`:
 move neither lets out a dump that's held back, nor brings in what the new application forbids. If a
 rule is a mistake, remove it first.
 
-The file is copied, so the disk needs room for a second one. That takes about 4 s for each GiB, or
-as long as stripping does for memory that's packed with either application's prefixes.
+The file is copied, so the disk needs room for a second one. That takes about 4 s for each GiB.
+Memory that's packed with either application's prefixes is much slower, as it is to strip.
 
 ## Routes
 
