@@ -124,7 +124,9 @@ Numbers are unsigned and little-endian, and offsets count from the start of the 
 
 ## What's proved, and what's tested
 The proofs cover calls that return, and take the server library's word for what its store does.
-NOTES.md has the rules that they're about.
+NOTES.md has the rules that they're about. Below, *the stream* is the stripped dump as it comes out
+of the stripper, a chunk at a time, and *a change* is one save to the store, which is all or
+nothing.
 
 **The check** is proved:
 - The header and the tables are read by the layout above. The check passes exactly if every range is
@@ -151,38 +153,43 @@ NOTES.md has the rules that they're about.
 - It hands a chunk over only if, after the chunk arrived, the application still had the rules that
   stripped it. So a note or a secret that arrives after its rule is set doesn't reach the disk. One
   that arrived earlier may have, as NOTES.md's rules 2 and 9 allow.
-- It records a dump only once the stream has ended cleanly, and only if the application has those
-  very rules in the change that saves it. The record has their version, and the machine that the
-  caller's key belongs to. No other code can add a dump.
-- An upload that succeeds is saved, as a new dump or as a stored one's file. In that case the two
-  have the same application, machine, build, signature and hash, and nothing else in the record
-  changes but `rules_version`.
+- It records a dump only once the stream has ended cleanly, and only if the application still has
+  the rules that stripped it. The record has their version, and the machine that the caller's key
+  belongs to. No other code can add a dump.
+- A repeat replaces a stored dump's file only if the two have the same application, machine, build,
+  signature and hash. Nothing else in the record changes but `rules_version`.
 
 **The download route** is proved to take a dump and its application's rules from one moment of the
 request. It sends the file only if the dump has those rules' version, or if what it reads from the
 file has no note that they match and, if they have a mask, no byte that they'd change.
 
 **Stripping again** is proved to use the same stream as an upload:
-- It changes a dump only once the stream has ended cleanly, and only if the dump still has the file
-  that was opened, and the application those very rules, in the change that saves it.
-- It hands the store each chunk unchanged, and writes no other file. It saves a dump with its old
-  file only if the rules match none of its notes, and would change none of its bytes.
-- No code but this, a move and a repeat can change a stored dump.
+- It changes a dump only once the stream has ended cleanly. At that moment, the dump still has the
+  file that was opened, and the application still has the rules that were used.
+- It hands the store each chunk unchanged, and writes no other file. It skips writing a new file
+  only if the rules match none of the dump's notes, and would change none of its bytes.
+- Apart from deleting it, no code but this, a move and a repeat can change a stored dump.
 
 **A move** is proved to use that stream too, with every rule of the two applications and no other:
-- It saves a dump only once the stream has ended cleanly, and with a new file that's stored for the
-  application that was asked for. The dump still has the hash of the file that was opened, and both
-  applications those very rules, in the change that saves it.
-- That one change takes the dump from the old application, and adds it to the new one under the same
-  id. That no id is under two applications is checked at every change.
+- The file that it writes counts against the application that was asked for.
+- It moves a dump only once the stream has ended cleanly. At that moment, the dump still has the
+  hash of the file that was opened, and both applications still have the rules that were used.
+- One change takes the dump from the old application, and adds it to the new one under the same id.
+  That no id is under two applications is checked at every change.
 
-**The second port** is proved to be no way round the download route:
+**For an upload, stripping again and a move, two last steps are only tested:** that the record gets
+the file which was just written, and that a reply of success means that the record was saved. A
+download trusts a record that has the current rules' version, so it relies on the first of those.
+
+**The second port** is how the server reads its own stored files. Its reader issues a ticket for a
+file, and shows that to the port. This much is proved:
 - It's opened on 127.0.0.1, with one route, which isn't on the main port. That sends only the file
   which the caller's ticket was issued for, and only if the ticket is still open.
 - Only the server's own reader issues tickets. Each is 32 random bytes, and is for the one file that
   the reader was asked for.
 - Nothing else in the server connects to the port. The reader is used only to search a dump before a
-  download, or to strip or move it, and that code can't send the client what it reads.
+  download, or to strip or move it. That code can't write to the client, but it does return a record
+  or an error for the reply. It isn't proved that those hold nothing that it read.
 - No other code sends a stored file, but for the download route.
 
 **For every route,** it's proved that changed rules get a new version, and that a dump is saved only
@@ -193,10 +200,10 @@ change too. It's also proved that every route but `/login` and `/healthz` asks f
 
 The proofs stop there, and these are only tested:
 - That the bytes which the proofs call the upload are the form's whole file, and that the store
-  saves what it's handed as that record's file.
-- That a stored file is read back whole and in order, and that damage to it gets 503. The store
-  checks each byte before it sends it to the reader, and the loopback connection is trusted to keep
-  it unchanged and private.
+  saves what it's handed.
+- That the server's reader gets a stored file whole and in order, and that damage which it meets
+  gets 503. The store checks each byte before it sends it to the reader, and the loopback connection
+  is trusted to keep it unchanged and private.
 - That the library turns away a caller of the second port who has no ticket, and that a ticket ends
   with its reader.
 - That a dump which the rules wouldn't change downloads, that a repeat mends a damaged one, and what
