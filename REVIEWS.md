@@ -47,3 +47,63 @@ fill the memory, so that uploads get 507, which took 6,860 dumps under a limit o
   and 40,000 dumps that the build from before moves had stored.
 - 3,000 moves at once, which all got 200. With 256 MB of memory or less, or 1,024 open files, some
   of several hundred got 503. In one run with 128 MB, 149 of 600 got 500, which didn't recur.
+
+## 2027-01-07, a second look, at 05a5b77
+One more bug, which takes a server that's short of memory. Again I found no lost dump, no wrong
+byte, and no way to get a file without the right to. The bug above is still there.
+
+### Bug: a burst of uploads or moves gets 500s, and leaves secrets on the disk until a restart
+- **Input:** Start the server with `STET_MEMORY=256M`. Give an application 200 masks of 20 bytes,
+  from `000KKK…` to `199KKK…`. Send it 200 uploads at once, each with its own signature. The dump
+  has no notes and one segment of 16 MiB, which is `TOKEN=hunter2` and then NULs. When all have been
+  answered, set the rules to `[{"mask": "TOKEN="}]`, strip every listed dump, and then delete them.
+- **The right answer:** Each upload is stored, or is turned away and leaves nothing. After the
+  stripping, no file under `DATA/blobs` has `hunter2`. NOTES.md's rule 2 lets an unfinished file
+  stay "until more arrives, the upload times out, or the next start", and these uploads had ended.
+  It also says that a move's refusal changes nothing.
+- **What it did:** In each of three runs, 134 or 135 uploads got 500 `unsure` ("the service is low
+  on memory right now: it may have been done"), and weren't stored. They left 66 to 84 partial files
+  in `DATA/blobs`, and 60 to 77 of those had `hunter2`. With every dump deleted, the files were
+  still there five minutes later, and after a SIGTERM. They went at the next start.
+- **Moves do the same.** Of 200 at once between two such applications, 139 got 500, and left 59
+  copies of the secret. Every dump was still listed, under just one application. This may be what
+  the first review's 500s were.
+- **Other ways in:** Under 512 MB, 100 uploads with 200 masks of 100 bytes left 4 or 5 files, and
+  about 80 got 500. On a busy machine, 300 uploads with just 20 masks of 16 bytes left 95 files
+  under 256 MB, and 60 uploads with full tables and no rules left one under 1 GB. On an idle
+  machine, 300 uploads under 256 MB were all stored, with 20 masks or none.
+- **The harm:** A bad build crashes many machines at once, so a burst is ordinary. An engineer who
+  has stripped or deleted every dump takes the secret to be gone, and no route shows these files or
+  removes them. They can't be downloaded, but whoever can read or copy the data folder gets them.
+
+### For the owner to decide
+- **Once records fill the memory, engineers can be shut out too.** NOTES.md says only that uploads
+  get 507 until some dumps are deleted. But under 64 or 96 MB, every login then got 503, the admin's
+  included, even after a restart. So only someone who already had a session could delete a dump,
+  until I raised `STET_MEMORY`. Under 128 to 512 MB, logins worked, but an engineer's new rule
+  sometimes got 507, so they couldn't hold a secret back. The admin's rules got through.
+- **An upload can hold much more memory than its size suggests.** With 200 masks of 100 bytes, 100
+  unfinished uploads of 173 bytes took 1 GB. One machine's key can open that many, and README.md
+  doesn't say how much memory the server needs.
+- **A list with an empty or misspelled filter gives all of the application's dumps,** as `?build=`
+  and `?sig=x` did, with 200. A script that strips, moves or deletes what it lists would reach them
+  all.
+- **`curl -C -` can't resume a download,** and exits with 33, though the reply says
+  `accept-ranges: bytes`. Resuming takes an `If-Range` header, which README.md doesn't mention.
+
+### What I tried, on the built server
+- A million dumps in one application. The next upload and a move into it got 507, and a repeat, a
+  strip and a move out worked. It used 770 MB, restarted in 12 s, and listed every dump.
+- The quota in bytes, in a scratch build where it was 2,000, through 2,500 random uploads, repeats,
+  strips, moves, deletions and restarts. Nothing was refused that fitted, or stored that didn't.
+- 20,000 dumps with counts, offsets and sizes near 0, 2^32, 2^63 and 2^64, against a model of my
+  own. Each named the right entry, and none caused a panic.
+- Builds and signatures with NULs, line ends and 1,000 bytes, paged by each filter. Odd JSON in
+  rules, names made of dots, and the largest list of applications.
+- Chunked uploads, HTTP/1.0, curl's kinds of form part, early refusals of 100 MiB, and 900 stalled
+  uploads. `HEAD`, `If-None-Match` and `If-Range` on a dump that's held back all got 409.
+- In real time: an upload that trickled for two minutes, a silent one, a key revoked and an engineer
+  removed partway, and slow downloads of large dumps that had been deleted.
+- `DATA` and `DATA/blobs` as links, parts of the folder missing, a journal cut short, a second copy
+  of the server, a limit on file size, 1 and 16 cores, and blocks swapped inside a stored file.
+- I didn't try power cuts, a disk that's really full, or backups.
