@@ -79,3 +79,26 @@ test "a dump that's held back is still listed, shown and deletable, and holds ba
     expect admin.get(path).body == held.body and admin.delete(path).status() == 204
   })
 }
+
+test "an empty or misspelled filter is refused" {
+  with_server(() => {
+    (admin, rig) = set_up()
+    ids = ["b", "a"].map(build => send_dump(rig, crash(), build: build).text_at("id"))
+    for (query, field) in [
+      ("build=", "build"),
+      ("build", "build"),
+      ("build=a&signature=", "signature"),
+    ] {
+      reply = admin.get("/apps/editor/dumps?{query}")
+      expect reply.status() == 400 and reply.text_at("field") == field
+    }
+
+    for query in ["sig=a", "Build=a"] {
+      expect admin.get("/apps/editor/dumps?{query}").status() == 400
+    }
+
+    expect ids_in(admin.get("/apps/editor/dumps?build=a&from=&limit=1")) == [ids[1]]
+    expect ids_in(admin.get("/apps/editor/dumps?build=c")).is_empty()
+    expect ids_in(admin.get("/apps/editor/dumps")) == ids.reversed()
+  })
+}
