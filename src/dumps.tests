@@ -102,3 +102,29 @@ test "an empty or misspelled filter is refused" {
     expect ids_in(admin.get("/apps/editor/dumps")) == ids.reversed()
   })
 }
+
+test "each part of a query narrows the list as it says, or else the list is refused" {
+  with_server(() => {
+    (admin, rig) = set_up()
+    records = [("b", "b"), ("b", "a"), ("a", "b"), ("a", "a")].map(
+      ((build, signature)) => send_dump(rig, crash(), "editor", build, signature)
+    )
+
+    // Each name as it's sent, and the field that it filters by, if any.
+    slips = ["Signature", "builds", "build[]", "+build", "?build", "%ff", "machine"]
+    filters = [("build", "build"), ("bu%69ld", "build"), ("signature", "signature")]
+    for (name, field) in slips.map(slip => (slip, "")) + filters {
+      for value in ["=a", "=", ""] {
+        for (before, after) in [("", ""), ("limit=9&", ""), ("", "&from="), ("&", "&")] {
+          reply = admin.get("/apps/editor/dumps?{before}{name}{value}{after}")
+          if field == "" or value != "=a" {
+            expect reply.status() == 400
+          } else {
+            wanted = records.filter(record => record.text_at(field) == "a")
+            expect ids_in(reply) == wanted.reversed().map(record => record.text_at("id"))
+          }
+        }
+      }
+    }
+  })
+}
