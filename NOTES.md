@@ -35,6 +35,8 @@
 ## Other rules
 - The layout in README.md is the format. The reporter supplies the crash signature, and the service
   only files by it.
+- In the query of a list of dumps, a name's case counts, and a filter with no `=` is empty. An empty
+  `from` means the first page, and a spare `&` is ignored.
 - Every engineer may see every application, and change its rules.
 - An upload for an application that has no rules yet gets 404, so that a misspelled name can't store
   a dump unstripped. An empty list of rules counts, and strips nothing.

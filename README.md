@@ -94,7 +94,7 @@ Memory that's packed with either application's prefixes is much slower, as it is
 | Route | Who | What it does |
 |-|-|-|
 | `POST /apps/:app/dumps` | a machine | Uploads a multipart form: `build` and `signature`, and after them the file `dump` |
-| `GET /apps/:app/dumps` | an engineer | Lists dumps, newest first. `?build=` and `?signature=` narrow the list |
+| `GET /apps/:app/dumps` | an engineer | Lists dumps, newest first. `?build=…` and `?signature=…` narrow the list |
 | `GET`, `DELETE /apps/:app/dumps/:id` | an engineer | Shows a dump's record, or deletes it and its file |
 | `GET /apps/:app/dumps/:id/file` | an engineer | Downloads the stripped dump, or gets 409 `needs_stripping` if the current rules would change it |
 | `POST /apps/:app/dumps/:id/strip` | an engineer | Strips and masks a stored dump by the current rules, for good, and shows its record. It takes no body |
@@ -108,6 +108,9 @@ Memory that's packed with either application's prefixes is much slower, as it is
 | `POST /login`, `GET /healthz` | anyone | Gives a `token` for a `name` and `password`, or says that the service is up |
 
 A list takes `?limit=` (50, and at most 200). If it has a `next`, pass that as `?from=` for more.
+In the list of dumps, an empty `build` or `signature` gets 400 and is named in `field`. Any name but
+those two, `from` and `limit` gets 400 too.
+
 A dump with a bad entry gets 422, and `field` names the first one, counting from 0:
 
     {"error":"bad_entry","message":"notes[1]: its range overlaps that of notes[0]","field":"notes[1]"}

@@ -57,17 +57,26 @@ pub fn view(app: Str, id: Str, dump: Dump) -> DumpView {
   }
 }
 
-data Search is http.Query {
-  build: Label?,
-  signature: Label?,
-  from: Text = "",
-  limit: PageSize = 50,
+// A filter that's dropped would list every dump, and a script may delete what it lists. So an empty
+// one is refused, and so is any name but these.
+data Search { build: Label?, signature: Label?, from: Text = "", limit: PageSize = 50 }
+Search is http.Query { null_is_none = false }
+
+fn refuse_unknown_names(request: Request) {
+  query = request.target().cut('?').1 else return
+  for part in query.split('&') {
+    name = part.cut('=').0.percent_decode()
+    if not part.is_empty() and name is not some("build" | "signature" | "from" | "limit") {
+      fail error.bad_request("a query can have only build, signature, from and limit")
+    }
+  }
 }
 
 data DumpPage is Json { dumps: List<DumpView>, next: Text? }
 
 // The newest come first.
 fn list(_: SignedIn<Text>, request: Request, app: Name, search: Search) -> DumpPage {
+  refuse_unknown_names(request)
   database.read(request, state => {
     if not state.apps.has(app) { fail error.not_found() }
 
