@@ -1,6 +1,9 @@
 // A repeat is a good copy of a stored dump, so it mends a file that the disk has damaged.
+import codec
+import sha256
 import tasks
-import server/scenarios { count_files_containing, start, wait }
+import server/scenarios { Reply, TestClient, count_files_containing, start, wait }
+import ./samples { dump }
 import ./scenes {
   Damage, count_dump_files, crash, damage_dump, download, send_dump, set_up, stripped_crash,
   with_server,
@@ -69,5 +72,28 @@ test "a download that meets a repeat gives the whole dump" {
     )
 
     expect repeat.status() == 200
+  })
+}
+
+fn resume(engineer: TestClient, stored: Reply, tag: Str) -> Reply {
+  download(engineer.with_header("range", "bytes=1000-1999").with_header("if-range", tag), stored)
+}
+
+test "a dump whose last byte is damaged gets 503, until a repeat mends it" {
+  with_server(() => {
+    (admin, rig) = set_up()
+    file = dump([], [List.filled(each(70_000, 3 << 20), u8(0))])
+    stored = send_dump(rig, file)
+    tag = download(admin, stored).header("etag")
+
+    damage_dump(stored.text_at("id"), :change_byte(file.size - 1))
+    expect download(admin, stored).end is :status(503)
+    expect resume(admin, stored, tag).status() == 503
+    expect admin.get("/apps/editor/dumps/{stored.text_at("id")}").body == stored.body
+
+    expect send_dump(rig, file).status() == 200
+    mended = download(admin, stored)
+    expect mended.status() == 200
+    expect codec.hex(sha256.sha256(mended.bytes())) == stored.text_at("sha256")
   })
 }
