@@ -97,3 +97,42 @@ test "a dump whose last byte is damaged gets 503, until a repeat mends it" {
     expect codec.hex(sha256.sha256(mended.bytes())) == stored.text_at("sha256")
   })
 }
+
+// The store checks a file in blocks of 64 KiB, and keeps their sums in a trailer.
+type Block = Int where 0 <= it <= 20
+
+// Rules that were set after the upload, which decide how much is read to see if it's held back.
+type LaterRule = no_rule | note_rule | mask_rule
+
+test "wherever a dump of any size is damaged, no download of it begins" (
+  blocks: Block,
+  spare_bytes: u16,
+  damaged_block: Block,
+  at: u16,
+  later_rule: LaterRule,
+) {
+  set_time_limit(2m)
+  with_server(() => {
+    (admin, rig) = set_up()
+    file = dump([], [List.filled((blocks << 16) + 2_000 + Int(spare_bytes), u8(7))])
+    stored = send_dump(rig, file)
+    _ = admin.put("/apps/editor", match later_rule {
+      :no_rule => `{"rules":[{"owner":"ENV"}]}`
+      :note_rule => `{"rules":[{"type":6}]}`
+      :mask_rule => `{"rules":[{"mask":"PW="}]}`
+    })
+
+    tag = download(admin, stored).header("etag")
+    expect resume(admin, stored, tag).bytes() == file[1000..2000]
+
+    place = (damaged_block << 16) + Int(at)
+    in_trailer = file.size + Int(at) % 20
+    damage_dump(
+      stored.text_at("id"),
+      each(:change_byte(place), :cut_short(place), :change_byte(in_trailer)),
+    )
+
+    expect download(admin, stored).end is :status(503)
+    expect resume(admin, stored, tag).end is :status(503)
+  })
+}
