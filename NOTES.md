@@ -62,9 +62,10 @@
 - An upload with the same application, machine, build, signature and stripped, masked bytes as a
   stored dump is a repeat. It gets 200 and that dump's record, with the counts that it had, where a
   new one gets 201.
-- A dump whose file is damaged or gone gets 503. A repeat mends it, since its file always takes the
-  stored one's place. The record stays as it was, but for `rules_version`, which becomes the current
-  one. A download that's under way goes on, and one that's resumed afterwards gets the whole file.
+- A dump whose file is damaged anywhere, or is gone, gets 503. A repeat mends it, since its file
+  always takes the stored one's place. The record stays as it was, but for `rules_version`, which
+  becomes the current one. A download that's under way goes on, and one that's resumed afterwards
+  gets the whole file.
 - A dump that's held back has no repeat, since the same upload now loses more and is a new dump. If
   its tables can't be read, or it's damaged before its first byte to mask, it gets 503 and not 409.
 - What a crash leaves of an upload is never listed, and is deleted at the next start.

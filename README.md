@@ -49,6 +49,21 @@ In another shell:
     curl --oauth2-bearer $token "$api/apps/editor/dumps?build=1.4.2&signature=SIGSEGV-in-redraw"
     curl --oauth2-bearer $token $api/apps/editor/dumps/$id/file -o tmp/stripped.cdmp
 
+## Downloading
+A dump's whole file is checked before its download begins, which takes under a second for each GiB.
+If any of it is damaged, the download gets 503, whether it's whole or resumed. **Damage that happens
+after a download has begun may still cut it off,** as a network fault would. No damaged byte is sent.
+
+**Resuming takes `If-Range`,** with the `ETag` of the first reply. `curl -C -` doesn't send that by
+itself:
+
+    file=$api/apps/editor/dumps/$id/file
+    curl --oauth2-bearer $token $file -o tmp/stripped.cdmp --etag-save tmp/etag
+    curl --oauth2-bearer $token $file -o tmp/stripped.cdmp -C - -H "If-Range: $(cat tmp/etag)"
+
+If the dump has had a new file since then, the server offers all of that, and curl exits with 33.
+Download it afresh.
+
 ## When a stored dump holds a secret
 Add a rule for the note, or a mask for the secret. From then on, each stored dump that the rule
 would change is held back: its download gets 409 `needs_stripping`. Nothing is destroyed yet, so if
@@ -164,7 +179,8 @@ nothing.
 
 **The download route** is proved to take a dump and its application's rules from one moment of the
 request. It sends the file only if the dump has those rules' version, or if what it reads from the
-file has no note that they match and, if they have a mask, no byte that they'd change.
+file has no note that they match and, if they have a mask, no byte that they'd change. It
+also sends it only after the server's reader has read that file to its end.
 
 **Stripping again** is proved to use the same stream as an upload:
 - It changes a dump only once the stream has ended cleanly. At that moment, the dump still has the
@@ -190,9 +206,9 @@ file, and shows that to the port. This much is proved:
   which the caller's ticket was issued for, and only if the ticket is still open.
 - Only the server's own reader issues tickets. Each is 32 random bytes, and is for the one file that
   the reader was asked for.
-- Nothing else in the server connects to the port. The reader is used only to search a dump before a
-  download, or to strip or move it. That code can't write to the client, but it does return a record
-  or an error for the reply. It isn't proved that those hold nothing that it read.
+- Nothing else in the server connects to the port. The reader is used only to check or search a dump
+  before a download, or to strip or move it. That code can't write to the client, but it does return
+  a record or an error for the reply. It isn't proved that those hold nothing that it read.
 - No other code sends a stored file, but for the download route.
 
 **For every route,** it's proved that changed rules get a new version, and that a dump is saved only

@@ -164,7 +164,9 @@ fn send_unless_held_back(
   current: App,
 ) {
   claim before attachments.send(_, _, file, _, _, _) {
-    file == dump.file and needs_stripping(dump, current) returned false
+    file == dump.file
+      and needs_stripping(dump, current) returned false
+      and stored_file.check_whole(file) returned _
   }
 
   if needs_stripping(dump, current) {
@@ -174,6 +176,8 @@ fn send_unless_held_back(
     )
   }
 
+  // The store finds damage only as it sends, which is too late to change the status.
+  stored_file.check_whole(dump.file)
   attachments.send(
     request,
     database.upload_folder(),

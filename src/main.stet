@@ -47,11 +47,16 @@ claim never uses files except [
   state.remove_empty_files,
 ]
 
-// Only the server's own reading issues tickets or calls that port. It reads just to search a dump
-// or to rewrite it, and neither can send what it reads.
+// Only the server's own reading issues tickets or calls that port. It reads just to check a dump,
+// search it or rewrite it, and none of those can send what it reads.
 claim never uses Tickets except [stored_file.Reader.new, Tickets.file_for, Tickets.remove]
 claim never uses net.Net.connect except [stored_file.Reader.new]
-claim never uses stored_file.Reader.new except [dumps.needs_stripping, restripping.Job.run]
+
+claim never uses stored_file.Reader.new except [
+  stored_file.check_whole,
+  dumps.needs_stripping,
+  restripping.Job.run,
+]
 
 // Each application's quota. The library's default would be less than one large dump.
 const quota = attachments.Options { max_bytes_per_owner: 1 << 40, max_files_per_owner: 1_000_000 }

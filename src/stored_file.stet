@@ -191,6 +191,16 @@ fn receive(connection: net.Conn, edit into: List<u8>) {
 
 pub fn unreadable() -> error.Error { error.unavailable("a dump's file can't be read") }
 
+// Fails if any part of the file is damaged.
+pub fn check_whole(file: File) {
+  claim before Reader.new(source) { source == file }
+  claim if succeeds { last Reader.next returned none }
+  claim never uses http.ServerTransport  // So what it reads isn't sent to the client.
+
+  var reader = Reader(file)
+  while reader.next() is not none {}
+}
+
 pub fn read_head(file: File) -> Head {
   claim before Reader.new(source) { source == file }
   claim if succeeds {
