@@ -202,3 +202,62 @@ test "after a move, only the new application's rules can hold a dump back" {
     expect download(it.admin, moved).status() == 409
   })
 }
+
+// In these, a move would take something from the dump.
+
+fn small_dump() -> List<u8> { dump([note("CORE", 1, "regs")], [copy "the end\0".bytes]) }
+
+// "ed" and "tools" have no rules, and the dump is under "ed".
+fn with_wrong_app(run: fn(TestClient, Reply)) {
+  with_server(() => {
+    admin = log_in("admin")
+    for app in ["ed", "tools"] { _ = admin.put("/apps/{app}", `{"rules":[]}`) }
+    _ = admin.put("/apps/wrong", `{"rules":[{"owner":"CORE"},{"mask":"the "}]}`)
+    run(admin, send_dump(with_key("rig-1", issue_key(admin, "rig-1")), small_dump(), "ed"))
+  })
+}
+
+fn would_strip(reply: Reply) -> Bool {
+  reply.status() == 409 and reply.text_at("error") == "would_strip"
+}
+
+test "a move strips a dump only if it's told to" {
+  with_wrong_app((admin, stored) => {
+    expect stored.int_at("size") == 112
+    move = "{path_of(stored)}/move"
+    expect would_strip(admin.post(move, `{"to":"wrong"}`))
+    expect would_strip(admin.post(move, `{"to":"wrong","strip":false}`))
+    for value in [`"yes"`, `"true"`, "1", "null", "[true]"] {
+      for to in ["wrong", "ed", "nope"] {
+        expect admin.post(move, "\{\"to\":\"{to}\",\"strip\":{value}\}").status() == 400
+      }
+    }
+
+    unknown = admin.post(move, `{"to":"nope"}`)
+    expect unknown.status() == 404 and unknown.text_at("error") == "unknown_app"
+    expect admin.get(path_of(stored)).body == stored.body
+    expect download(admin, stored).bytes() == small_dump()
+
+    in_tools = move_to("tools", admin, stored)
+    expect in_tools.status() == 200 and in_tools.text_at("sha256") == stored.text_at("sha256")
+    stripped = admin.post("{path_of(in_tools)}/move", `{"to":"wrong","strip":true}`)
+    expect stripped.status() == 200
+    expect ["size", "notes_kept", "notes_stripped", "bytes_masked"].map(
+      name => stripped.int_at(name)
+    ) == [56, 0, 1, 3]
+    expect move_to("ed", admin, stripped).status() == 200
+  })
+}
+
+test "a dump that's held back moves unchanged once its rule is removed" {
+  with_wrong_app((admin, stored) => {
+    _ = admin.put("/apps/ed", `{"rules":[{"mask":"the "}]}`)
+    expect would_strip(move_to("tools", admin, stored))
+    same = move_to("ed", admin, stored)
+    expect same.status() == 200 and same.body == stored.body
+
+    _ = admin.put("/apps/ed", `{"rules":[]}`)
+    moved = move_to("tools", admin, stored)
+    expect moved.status() == 200 and download(admin, moved).bytes() == small_dump()
+  })
+}
