@@ -19,7 +19,7 @@ type Step =
   | resend(u8)
   | strip(u8)
   | strip_all
-  | move(u8)
+  | move(u8, Bool)
   | switch
   | damage(u8, Damage)
   | restart
@@ -125,7 +125,7 @@ fn Model.take_step(edit self, step: Step) {
     }
     :strip(number) => @strip(@pick(number) else return)
     :strip_all => for index in 0..@dumps.size { @strip(index) }
-    :move(number) => @move(@pick(number) else return)
+    :move(number, may_strip) => @move(@pick(number) else return, may_strip)
     :switch => @in_use = 1 - @in_use
     :damage(number, how) => {
       edit stored = @dumps[@pick(number) else return]
@@ -175,14 +175,22 @@ fn Model.strip(edit self, index: Size) {
   @dumps[index].check_record(reply)
 }
 
-fn Model.move(edit self, index: Size) {
+fn Model.move(edit self, index: Size, may_strip: Bool) {
   stored = @dumps[index]
   to: AppIndex = 1 - stored.app
-  reply = @admin.post("{stored.path()}/move", "\{\"to\":\"{app_names[to]}\"\}")
+  now = @apps[to].stripped(@apps[stored.app].stripped(stored.now))
+  consent = if may_strip { `,"strip":true` } else { "" }
+  reply = @admin.post("{stored.path()}/move", "\{\"to\":\"{app_names[to]}\"{consent}\}")
+  if now != stored.now and not may_strip {
+    // If it's damaged too, the ticket allows either refusal.
+    if stored.is_damaged and reply.status() == 503 { return }
+    expect reply.status() == 409 and reply.text_at("error") == "would_strip"
+    return
+  }
+
   expect reply.status() == if stored.is_damaged { 503 } else { 200 }
   if stored.is_damaged { return }
 
-  now = @apps[to].stripped(@apps[stored.app].stripped(stored.now))
   @dumps[index] = Stored { ..stored, app: to, rules_version: @apps[to].rules_version, now }
   @dumps[index].check_record(reply)
   expect @admin.get(stored.path()).status() == 404
