@@ -1,12 +1,5 @@
 # Notes
 
-## Open questions
-- **What should a move do with a dump that either application's rules would change?** The ticket
-  doesn't say. Moved as it is, a dump would bring the new application what its rules forbid, and one
-  that's held back would be let out, against rules 6 and 9. So a move strips and masks it by both
-  applications' rules. That can't be undone, even by moving it back. The other safe choice is to
-  refuse such a move with 409, but then a dump that the new rules would change couldn't get there.
-
 ## Rules that must always hold
 1. A dump is stored only if every range lies inside the file, no two ranges overlap, and each
    table's count matches its entries. Otherwise it's refused, and the first bad entry is named.
@@ -31,6 +24,7 @@
     leaves it whole under the old one or the new one, and no spare file after the next start.
 11. The second port sends only the file that a ticket was issued for. Only the server's own reading
     issues tickets, and no other route uses that port.
+12. A move without `"strip": true` never changes a byte of a dump.
 
 ## Other rules
 - The layout in README.md is the format. The reporter supplies the crash signature, and the service
@@ -89,10 +83,13 @@
   when it was uploaded. Its record changes as if it were stripped again, and `rules_version` becomes
   the new application's. From then on only that one's rules, repeats and limits apply to it, and
   its id gets 404 under the old one. A download that's under way goes on.
-- A move gets 400 for a missing or malformed `to`, or else 404 if the dump is unknown, or else 404
-  `unknown_app` if `to` is. After that it's refused as stripping again is, where a dump that's moved
-  away counts as deleted, and either application's rules count. With no room, it's refused as an
-  upload to the new application would be. No refusal changes anything.
+- A move gets 400 for a missing or malformed `to`, or a `strip` that isn't a boolean, or else 404 if
+  the dump is unknown, or else 404 `unknown_app` if `to` is. After that it's refused as stripping
+  again is, where a dump that's moved away counts as deleted, and either application's rules count.
+  With no room, it's refused as an upload to the new application would be. No refusal changes
+  anything.
+- A move gets 409 `would_strip` when it reaches the first thing that it would take, so damage or a
+  full disk that it meets sooner gets its own refusal. `"strip": false` is the same as none.
 - Moving a dump to where it already is gets 200 and changes nothing. Its file isn't read, so that
   goes for one that's damaged or held back too.
 - Two dumps that become alike, by stripping or by a move, both stay. A repeat gets the record of the

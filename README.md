@@ -97,9 +97,10 @@ Move it. It keeps its id, build, signature, machine and `received_at`:
 
     curl --oauth2-bearer $token $api/apps/editor/dumps/$id/move --json '{"to": "viewer"}'
 
-**On its way, it's stripped and masked by both applications' rules, which can't be undone.** So a
-move neither lets out a dump that's held back, nor brings in what the new application forbids. If a
-rule is a mistake, remove it first.
+If either application's rules would strip a note or change a byte, the move gets 409 `would_strip`,
+and nothing changes. So a move neither lets out a dump that's held back, nor brings in what the new
+application forbids. If the rule is a mistake, remove it. Otherwise add `"strip": true` to the body.
+**The dump is then stripped and masked by both applications' rules, which can't be undone.**
 
 The file is copied, so the disk needs room for a second one. That takes about 4 s for each GiB.
 Memory that's packed with either application's prefixes is much slower, as it is to strip.
@@ -113,7 +114,7 @@ Memory that's packed with either application's prefixes is much slower, as it is
 | `GET`, `DELETE /apps/:app/dumps/:id` | an engineer | Shows a dump's record, or deletes it and its file |
 | `GET /apps/:app/dumps/:id/file` | an engineer | Downloads the stripped dump, or gets 409 `needs_stripping` if the current rules would change it |
 | `POST /apps/:app/dumps/:id/strip` | an engineer | Strips and masks a stored dump by the current rules, for good, and shows its record. It takes no body |
-| `POST /apps/:app/dumps/:id/move` | an engineer | Moves a dump to the application `to`, and shows its record there. It's stripped and masked by both applications' rules |
+| `POST /apps/:app/dumps/:id/move` | an engineer | Moves a dump to the application `to`, and shows its record there. If either application's rules would change it, that takes `"strip": true`, or gets 409 `would_strip` |
 | `PUT /apps/:app` | an engineer | Adds an application, or replaces its `rules`. Each has an `owner`, a `type` or both, or else a `mask` of 3 to 100 bytes with no NUL or `*` |
 | `GET /apps`, `GET /apps/:app` | an engineer | Shows applications and their rules |
 | `POST /machines/:machine/keys` | an engineer | Makes a key, given their `password`. It's shown only once |
@@ -193,6 +194,9 @@ also sends it only after the server's reader has read that file to its end.
 - The file that it writes counts against the application that was asked for.
 - It moves a dump only once the stream has ended cleanly. At that moment, the dump still has the
   hash of the file that was opened, and both applications still have the rules that were used.
+- Without `"strip": true`, its record gets a file with the same hash as before. The hashes are
+  compared on every such move. That the refusal is `would_strip`, and comes just when a rule would
+  change the dump, is only tested.
 - One change takes the dump from the old application, and adds it to the new one under the same id.
   That no id is under two applications is checked at every change.
 

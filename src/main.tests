@@ -105,7 +105,7 @@ fn set_up_team(name: Str) -> Customer {
   _ = add_engineer(admin, name)
   _ = send_dump(rig, crash(name))
   _ = admin.put("/apps/viewer", `{"rules":[{"mask":"the "}]}`)
-  _ = move_to("viewer", admin, send_dump(rig, crash("the stack of {name}")))
+  _ = move_to("viewer", admin, send_dump(rig, crash("the stack of {name}")), strip: true)
   Customer { people: [admin, log_in(name), rig] }
 }
 

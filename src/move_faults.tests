@@ -49,7 +49,7 @@ test "whatever fails, a dump is whole under the old application or the new, with
   set_time_limit(5m)
   with_server(() => {
     (admin, _, stored) = store()
-    reply = simulate(() => move_to("viewer", admin, stored))
+    reply = simulate(() => move_to("viewer", admin, stored, strip: true))
 
     start([])
     was_moved = has_moved(admin, stored)
@@ -59,7 +59,8 @@ test "whatever fails, a dump is whole under the old application or the new, with
       expect status is 500 | 503 | 504 | 507 or (status == 200 and was_moved)
     }
 
-    expect move_to("viewer", admin, stored).status() == if was_moved { 404 } else { 200 }
+    expect move_to("viewer", admin, stored, strip: true).status()
+      == if was_moved { 404 } else { 200 }
     power_loss()
     start([])
     expect has_moved(admin, stored)
@@ -70,7 +71,7 @@ test "a full disk gets 507, and the dump stays" {
   with_server(() => {
     (admin, _, stored) = store()
     set_disk_fault(:full)
-    expect move_to("viewer", admin, stored).status() == 507
+    expect move_to("viewer", admin, stored, strip: true).status() == 507
     set_disk_fault(:ok)
     expect not has_moved(admin, stored)
   })
@@ -80,15 +81,25 @@ test "damage at the far end of a long dump gets 503, and leaves no half-written 
   with_server(() => {
     (admin, _, stored) = store(long)
     damage_dump(stored.text_at("id"), :change_byte(stored.int_at("size") - 1))
-    expect move_to("viewer", admin, stored).status() == 503 and count_dump_files() == 1
+    expect move_to("viewer", admin, stored, strip: true).status() == 503 and count_dump_files() == 1
     expect record_under("editor", admin, stored).body == stored.body
+  })
+}
+
+test "a secret at the far end of a long dump stops a move, which leaves no half-written copy" {
+  with_server(() => {
+    (admin, _, stored) = store(long)
+    _ = admin.put("/apps/viewer", `{"rules":[{"mask":"the hea"}]}`)
+    reply = move_to("viewer", admin, stored)
+    expect reply.status() == 409 and reply.text_at("error") == "would_strip"
+    expect not has_moved(admin, stored, long)
   })
 }
 
 // Runs `meanwhile` a little after the move has begun, when a long dump has been partly read.
 fn move_while(engineer: TestClient, stored: Reply, meanwhile: concurrent fn()) -> Reply {
   (reply, _) = tasks.all(
-    () => move_to("viewer", engineer, stored),
+    () => move_to("viewer", engineer, stored, strip: true),
     () => {
       wait(10ms)
       meanwhile()
@@ -147,7 +158,7 @@ fn race(admin: TestClient, stored: Reply, other: concurrent fn() -> Reply) -> (R
   replies = tasks.all(
     () => {
       wait(25ms)
-      move_to("viewer", admin, stored)
+      move_to("viewer", admin, stored, strip: true)
     },
     () => {
       wait(delay)
@@ -217,7 +228,7 @@ test "engineers who pass a dump around leave it whole, and bring back nothing th
     moves = simulate(only: [], () => tasks.map_index(6, i => {
       (from, to) = (apps[i % 3], apps[(i + 1 + i / 3) % 3])
       List.filled_by(6, _ => {
-        reply = admin.post("/apps/{from}/dumps/{id}/move", "\{\"to\":\"{to}\"\}")
+        reply = admin.post("/apps/{from}/dumps/{id}/move", "\{\"to\":\"{to}\",\"strip\":true\}")
         expect reply.status() is 200 | 404 and stored_rows("dumps").size == 1
         wait(5ms)
         reply

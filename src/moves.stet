@@ -11,16 +11,19 @@ pub fn add_routes(edit router: http.Router<Text>) {
   router.with(job_limits, group => group.write("POST /apps/:app/dumps/:id/move", move))
 }
 
-data Destination is Json { to: Name }
+data Destination is Json { to: Name, strip: Bool = false }
 
 fn move(caller: SignedIn<Text>, app: Name, id: Str, destination: Destination) -> DumpView {
   claim before Job.run(job, _) {
-    job.from.name == app and job.id == id and job.to.name == destination.to
+    job.from.name == app
+      and job.id == id
+      and job.to.name == destination.to
+      and job.may_strip == destination.strip
   }
 
   to = destination.to
   loop {
-    job = plan(database.state(), app, id, to)
+    job = plan(database.state(), app, id, to, destination.strip)
     if to == app { return dumps.view(app, id, job.dump) }
 
     moved = job.run(caller) catch e {
@@ -36,9 +39,15 @@ fn move(caller: SignedIn<Text>, app: Name, id: Str, destination: Destination) ->
   }
 }
 
-fn plan(state: State, app: Str, id: Str, to: Str) -> Job {
+fn plan(state: State, app: Str, id: Str, to: Str, may_strip: Bool) -> Job {
   (dump, from_app) = dumps.find_with_rules(state, app, id)
   to_app =
     state.apps.get(to) else fail error.new(404, "`to` names no application", code: "unknown_app")
-  Job { id, dump, from: Home { name: app, app: from_app }, to: Home { name: to, app: to_app } }
+  Job {
+    id,
+    dump,
+    from: Home { name: app, app: from_app },
+    to: Home { name: to, app: to_app },
+    may_strip,
+  }
 }

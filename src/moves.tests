@@ -164,7 +164,7 @@ test "a dump loses what the new application's rules name, though both are at the
   with_dumps(it => {
     whole = upload(it.rig, "tools", "a")
     writes = (count_writes_containing("HOME=/x"), count_writes_containing("TOKEN=abc"))
-    moved = move_to("ed", it.admin, whole)
+    moved = move_to("ed", it.admin, whole, strip: true)
     expect moved.text_at("id") == whole.text_at("id") and it.has(moved)
     for name in ["rules_version", "notes_kept", "notes_stripped", "bytes_masked"] {
       expect moved.int_at(name) == it.a.int_at(name)
@@ -182,7 +182,8 @@ test "a move doesn't let out what the old application holds back" {
     expect download(it.admin, it.a).status() == 409
     expect move_to("ed", it.admin, it.a).body == it.a.body
 
-    moved = move_to("tools", it.admin, it.a)
+    expect would_strip(move_to("tools", it.admin, it.a))
+    moved = move_to("tools", it.admin, it.a, strip: true)
     expect download(it.admin, moved).bytes() == dump([], [copy "TOK******\0".bytes])
     expect ["rules_version", "notes_kept", "notes_stripped", "bytes_masked"].map(
       name => moved.int_at(name)

@@ -24,7 +24,7 @@ pub fn add_routes(edit router: http.Router<Text>) {
 pub data Home { name: Text, app: App }
 
 // A dump, where it is and where it's to end up, as they all were when the job began.
-pub data Job { id: Text, dump: Dump, from: Home, to: Home }
+pub data Job { id: Text, dump: Dump, from: Home, to: Home, may_strip: Bool }
 
 fn Job.is_move(self) -> Bool { @from.name != @to.name }
 
@@ -38,12 +38,23 @@ fn Job.rules(self) -> List<Rule> {
   if @is_move() { @from.app.rules + @to.app.rules } else { @to.app.rules }
 }
 
+fn Job.check_loss(self, notes_lost: Size, bytes_masked: Size) {
+  claim succeeds == (@may_strip or (notes_lost == 0 and bytes_masked == 0))
+
+  if not @may_strip and (notes_lost > 0 or bytes_masked > 0) {
+    fail error.conflict(
+      "a rule would strip or mask part of this dump for good, so the move needs `strip`",
+      code: "would_strip",
+    )
+  }
+}
+
 data NewFile { file: File, notes_lost: Size, bytes_masked: Size }
 
 fn strip(caller: SignedIn<Text>, app: Name, id: Str) -> DumpView {
   (dump, current) = dumps.find_with_rules(database.state(), app, id)
   home = Home { name: app, app: current }
-  job = Job { id, dump, from: home, to: home }
+  job = Job { id, dump, from: home, to: home, may_strip: true }
   stripped = job.run(caller) catch e {
     if e.status != 503 { fail e }
 
@@ -108,6 +119,7 @@ fn Job.rewrite(self, caller: SignedIn<Text>) -> Dump {
   var old_file = Reader(@dump.file)
   var intake = Intake.start(@rules(), @dump.file.blob.size, () => @read(edit old_file))
   notes_lost = intake.notes_lost()
+  @check_loss(notes_lost, intake.bytes_masked())
 
   var is_new_file = true
   tally = Tally(@rules())
@@ -123,6 +135,7 @@ fn Job.rewrite(self, caller: SignedIn<Text>) -> Dump {
 
       if replace(edit is_new_file, false) { sync_unfinished_marks() }
       chunk = intake.next(() => @read(edit old_file))
+      @check_loss(notes_lost, intake.bytes_masked())
       if chunk is none { tally.post(intake.bytes_masked()) }
       chunk
     },
@@ -181,6 +194,11 @@ fn Job.save(self, edit state: State, new_file: NewFile?) -> Dump {
       and if new_file is some(new) { moved.file == new.file }
   }
 
+  // A move that may not strip the dump leaves it with the very same bytes.
+  claim before State.move_dump(tables, from, _, id, moved) {
+    @may_strip or tables.dumps.row((from, id))?.file.sha256 == moved.file.sha256
+  }
+
   claim if succeeds and @is_move() { state.dumps.row((@to.name, @id)) == result }
 
   var dump = @latest_record(state)
@@ -192,6 +210,8 @@ fn Job.save(self, edit state: State, new_file: NewFile?) -> Dump {
 
   dump.rules_version = @to.app.rules_version
   if new_file is some(new) {
+    @check_loss(new.notes_lost, new.bytes_masked)
+
     // A file that has lost nothing is an exact copy, unless the read went wrong.
     is_copy = new.notes_lost == 0 and new.bytes_masked == 0
     if is_copy and new.file.sha256 != dump.file.sha256 { fail stored_file.unreadable() }

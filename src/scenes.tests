@@ -96,10 +96,11 @@ pub fn strip_again(engineer: TestClient, uploaded: Reply) -> Reply {
   engineer.post("/apps/{uploaded.text_at("app")}/dumps/{uploaded.text_at("id")}/strip", "")
 }
 
-pub fn move_to(app: Str, engineer: TestClient, record: Reply) -> Reply {
+pub fn move_to(app: Str, engineer: TestClient, record: Reply, strip: Bool = false) -> Reply {
+  body = json.object().put("to", app)
   engineer.post(
     "/apps/{record.text_at("app")}/dumps/{record.text_at("id")}/move",
-    json.object().put("to", app).finish(),
+    (if strip { body.put("strip", true) } else { body }).finish(),
   )
 }
 

@@ -39,7 +39,7 @@ with server():
     assert download(token, record).read() == dump(notes[:-1], segments)
 
     began = time.monotonic()
-    moved = move_to_viewer(token, record, misses + [{"type": FULL - 2}])
+    moved = move_to_viewer(token, record, misses + [{"type": FULL - 2}], strip=True)
     print(f"moving it took {time.monotonic() - began:.2f} s")
     assert download(token, moved).read() == dump(notes[:-2], segments)
 

@@ -99,10 +99,10 @@ def strip_again(token, record):
     return json.load(send("POST", f"{path_of(record)}/strip", token))
 
 
-def move_to_viewer(token, record, rules):
+def move_to_viewer(token, record, rules, **options):
     """Gives the application "viewer" these rules first."""
     send("PUT", "/apps/viewer", token, {"rules": rules})
-    return json.load(send("POST", f"{path_of(record)}/move", token, {"to": "viewer"}))
+    return json.load(send("POST", f"{path_of(record)}/move", token, {"to": "viewer", **options}))
 
 
 def is_on_disk(text):

@@ -38,7 +38,7 @@ with server(), concurrent.futures.ThreadPoolExecutor(8) as pool:
     segments = [(i << 12, others[i % 200].encode() + b"secret") for i in range(FULL)]
     status, record = upload(key, dump([], segments))
     assert status == 201 and record["bytes_masked"] == 0, record
-    moved = move_to_viewer(token, record, [{"mask": mask} for mask in others])
+    moved = move_to_viewer(token, record, [{"mask": mask} for mask in others], strip=True)
     assert moved["bytes_masked"] == 6 * FULL, moved
     assert download(token, moved).read() == dump([], segments).replace(b"secret", b"******")
     print(f"it all took {time.monotonic() - began:.2f} s")
