@@ -9,17 +9,25 @@ import time
 
 PASSWORD = "a long password"
 PART = b"--edge-of-part\r\nContent-Disposition: form-data; name="
-FORM_START = (
-    PART + b"build\r\n\r\n1.0\r\n"
-    + PART + b"signature\r\n\r\nSIGSEGV\r\n"
-    + PART + b"dump; filename=core\r\n\r\n"
-)
 FORM_END = b"\r\n--edge-of-part--\r\n"
 
 
+def form_start(build="1.0", signature="SIGSEGV"):
+    return (
+        PART + b"build\r\n\r\n%s\r\n" % build.encode()
+        + PART + b"signature\r\n\r\n%s\r\n" % signature.encode()
+        + PART + b"dump; filename=core\r\n\r\n"
+    )
+
+
+FORM_START = form_start()
+
+
 @contextlib.contextmanager
-def server():
+def server(memory=None):
     settings = dict(os.environ, ADMIN_NAME="admin", ADMIN_PASSWORD=PASSWORD)
+    if memory:
+        settings["STET_MEMORY"] = memory
     process = subprocess.Popen([os.environ["PROGRAM"]], env=settings, stdout=subprocess.PIPE)
     try:
         assert process.stdout.readline().startswith(b"ready"), "the server didn't start"
@@ -48,25 +56,33 @@ def send(method, path, token=None, body=None):
     return response
 
 
-def log_in():
-    return json.load(send("POST", "/login", body={"name": "admin", "password": PASSWORD}))["token"]
+def log_in(name="admin"):
+    return json.load(send("POST", "/login", body={"name": name, "password": PASSWORD}))["token"]
+
+
+def masks(count=200, size=20):
+    return [{"mask": f"{i:03}".ljust(size, "K")} for i in range(count)]
+
+
+def issue_key(token, machine):
+    return json.load(send("POST", f"/machines/{machine}/keys", token, {"password": PASSWORD}))
 
 
 def set_up(rules):
     """Adds the application "editor", and returns an engineer's token and a machine's key."""
     token = log_in()
     send("PUT", "/apps/editor", token, {"rules": rules})
-    return token, json.load(send("POST", "/machines/rig/keys", token, {"password": PASSWORD}))["key"]
+    return token, issue_key(token, "rig")["key"]
 
 
-def begin_upload(key, size):
+def begin_upload(key, size, start=FORM_START, app="editor"):
     """Sends all that comes before the dump's own bytes."""
     connection = connect()
-    connection.putrequest("POST", "/apps/editor/dumps")
+    connection.putrequest("POST", f"/apps/{app}/dumps")
     connection.putheader("Authorization", f"Bearer {key}")
     connection.putheader("Content-Type", "multipart/form-data; boundary=edge-of-part")
-    connection.putheader("Content-Length", len(FORM_START) + size + len(FORM_END))
-    connection.endheaders(FORM_START)
+    connection.putheader("Content-Length", len(start) + size + len(FORM_END))
+    connection.endheaders(start)
     return connection
 
 
@@ -76,8 +92,8 @@ def end_upload(connection):
     return response.status, json.load(response)
 
 
-def upload(key, file):
-    connection = begin_upload(key, len(file))
+def upload(key, file, start=FORM_START, app="editor"):
+    connection = begin_upload(key, len(file), start, app)
     connection.send(file)
     return end_upload(connection)
 
