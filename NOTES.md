@@ -25,6 +25,8 @@
 11. The second port sends only the file that a ticket was issued for. Only the server's own reading
     issues tickets, and no other route uses that port.
 12. A move without `"strip": true` never changes a byte of a dump.
+13. However many dumps have been uploaded, an engineer can log in, set a rule and delete a dump,
+    given the memory that README.md asks for.
 
 ## Other rules
 - The layout in README.md is the format. The reporter supplies the crash signature, and the service
@@ -64,8 +66,8 @@
   its tables can't be read, or it's damaged before its first byte to mask, it gets 503 and not 409.
 - What a crash leaves of an upload is never listed, and is deleted at the next start.
 - A machine's key can upload for any application, and outlasts the engineer who made it.
-- A machine has no quota. Records are kept in memory, up to about 7 KB each, and if one machine
-  fills it, every application's uploads get 507 until some dumps are deleted.
+- A machine has no quota. If one fills the records' share of memory, every application's uploads get
+  507 until some dumps are deleted. Repeats, strips and moves add no record, so they still work.
 - While a stored dump has a note that matches a current rule, or a byte that one would change, its
   download, whole or resumed, gets 409 `needs_stripping`. It's still listed, shown and deletable.
   Setting rules changes no stored dump, so removing the rule frees it. A download that began before

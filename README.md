@@ -49,6 +49,16 @@ In another shell:
     curl --oauth2-bearer $token "$api/apps/editor/dumps?build=1.4.2&signature=SIGSEGV-in-redraw"
     curl --oauth2-bearer $token $api/apps/editor/dumps/$id/file -o tmp/stripped.cdmp
 
+## Memory
+`STET_MEMORY` sets the server's limit, which is otherwise the container's or the machine's. **Give it
+at least 256M.** Then engineers can log in, set rules, revoke keys, and download, strip and delete
+dumps, however many have been uploaded.
+
+A dump's record is kept in memory, and counts as 1.3 KB, or up to 13 KB with the longest build,
+signature and names. Records may have three eighths of the limit, or five eighths less 64 MiB if
+that's more. After that a new dump gets 507, until some are deleted. So 256M holds 7,000 to 75,000
+dumps, and 1G holds six times as many. A data folder that already has more still opens.
+
 ## Downloading
 A dump's whole file is checked before its download begins, which takes under a second for each GiB.
 If any of it is damaged, the download gets 503, whether it's whole or resumed. **Damage that happens

@@ -4,6 +4,7 @@
 import cores
 import io
 import net
+import runtime
 import settings
 import system
 import server/attachments
@@ -16,6 +17,7 @@ import ./apps
 import ./dumps
 import ./engineers
 import ./machines
+import ./memory { MemoryLimit }
 import ./moves
 import ./restripping
 import ./state { database, DataFolder, State }
@@ -83,10 +85,12 @@ fn sign_in(request: http.SignInRequest) -> auth.SignIn<Text> {
   members.identify_caller(request, database.members())
 }
 
-fn main() { serve(quota) }
+fn main() {
+  serve(quota, runtime.read(:memory_limit) else system.no_limit)
+}
 
-// Tests pass a quota that they can fill.
-fn serve(files: attachments.Options) {
+// Tests pass a quota or a memory limit that they can fill.
+fn serve(files: attachments.Options, memory_limit: Size) {
   system.private_file_modes()  // Dumps hold programs' memory, which other users mustn't read.
   host = settings.host("HOST") else "127.0.0.1"
   port = settings.port("PORT") else 8080
@@ -102,6 +106,7 @@ fn serve(files: attachments.Options) {
   with saved_state.Store = database.open(saved_state.Options { files }),
       settings.Given = settings.give(DataFolder { path: folder }),
       settings.Given = settings.give(ReadingPort.choose(port)),
+      settings.Given = settings.give(MemoryLimit { bytes: memory_limit }),
       Tickets = OpenTickets() {
     members.add_admin_from_env("ADMIN_NAME", "ADMIN_PASSWORD", database)
     state.keep_placeholder_file()

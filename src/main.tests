@@ -1,5 +1,6 @@
 // These tests find the routes by themselves, so they cover any that are added later.
 import net
+import tasks
 import server/access_test { Customer }
 import server/request_search
 import server/scenarios { TestClient, anonymous, served_routes, start, wait }
@@ -66,8 +67,8 @@ test "only the server itself can read through its second port, and the first has
   })
 }
 
-fn serve_with(small_quota: attachments.Options) -> u8 {
-  serve(small_quota) catch e { panic("{e}") }
+fn serve_with(files: attachments.Options = quota, memory_limit: Size = system.no_limit) -> u8 {
+  serve(files, memory_limit) catch e { panic("{e}") }
   0
 }
 
@@ -97,6 +98,32 @@ test "a moved dump takes up the new application's room, and frees the old one's"
 
     expect admin.delete("/apps/viewer/dumps/{first.text_at("id")}").status() == 204
     expect move_to("viewer", admin, second).status() == 200
+  })
+}
+
+test "uploads stop at the records' share of memory, which repeats, strips and moves don't need" {
+  // Three eighths of this is room for five of these records.
+  scenarios.run(() => serve_with(memory_limit: 20_000), settings: admin_settings, () => {
+    (admin, rig) = set_up()
+    _ = admin.put("/apps/viewer", `{"rules":[]}`)
+    replies =
+      tasks.map_index(9, i => send_dump(rig, crash("stack {i}"), ["editor", "viewer"][i % 2]))
+    stored = replies.filter(reply => reply.status() == 201)
+    expect stored.size == 5 and replies.count(reply => reply.status() == 507) == 4
+
+    if each(false, true) { start([]) }
+    expect send_dump(rig, crash()).status() == 507 and count_dump_files() == 5
+    first = replies.find_where(reply => reply.status() == 201) else panic("five were stored")
+    app = stored[0].text_at("app")
+    expect send_dump(rig, crash("stack {first}"), app).status() == 200
+
+    _ = admin.put("/apps/{app}", `{"rules":[{"type":1}]}`)
+    expect strip_again(admin, stored[0]).int_at("notes_kept") == 0
+    _ = admin.put("/apps/tools", `{"rules":[]}`)
+    expect move_to("tools", admin, stored[0]).status() == 200
+
+    expect admin.delete("/apps/tools/dumps/{stored[0].text_at("id")}").status() == 204
+    expect send_dump(rig, crash()).status() == 201
   })
 }
 

@@ -22,6 +22,11 @@ pub fn Dump.report_key(self, app: Str) -> ReportKey {
   (app, @machine, @build, @signature, @file.sha256)
 }
 
+// The most memory that a record was measured to take, with its keys in the indexes below.
+pub fn Dump.record_bytes(self, app: Str) -> Size {
+  1_200 + 5 * (@build.size + @signature.size + @machine.size) + 16 * app.size
+}
+
 // Each key but `id` begins with the application.
 pub data DumpIndexes {
   id: store.Index<Text>,
@@ -36,7 +41,7 @@ pub DumpIndexes is store.Indexes<(Text, Text), Dump> {
   fn add_keys(edit self, key: (Text, Text), dump: Dump) {
     (app, id) = key
     @id.add_unique(id)  // So the store refuses to have a dump under two applications.
-    @app.add(app)
+    @app.add_amount(app, dump.record_bytes(app))
     @build.add((app, dump.build))
     @signature.add((app, dump.signature))
     @build_and_signature.add((app, dump.build, dump.signature))
@@ -80,6 +85,10 @@ pub type State {
 }
 
 pub State is store.Tables
+
+pub fn State.record_bytes(self) -> Size {
+  @apps.all().keys().sum(app => @dumps.sum_by(it => it.app, app))
+}
 
 // Other modules have no other way to add a dump, and main.stet lets only the upload route use it.
 pub fn State.insert_dump(edit self, app: Str, id: Str, dump: Dump) {

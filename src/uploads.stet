@@ -10,6 +10,7 @@ import server/saved_state { Tx }
 import server/verbs { Verbs }
 import ./dumps
 import ./intake { Intake }
+import ./memory
 import ./state { database, sync_unfinished_marks, App, Dump, Label, Name, State }
 import ./tally { Tally }
 
@@ -192,6 +193,7 @@ fn add_dump(edit state: State, edit tx: Tx, app: Str, stripped_by: App, dump: Du
     return http.json_of(200, dumps.view(app, first_id, renewed))
   }
 
+  memory.check_room_for_record(state, app, dump)
   id = tx.new_id()
   state.insert_dump(app, id, dump)
   http.json_of(201, dumps.view(app, id, dump))

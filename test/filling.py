@@ -26,8 +26,8 @@ def fill(key, app, label_size):
         return sum(pool.map(report, range(16)), [])
 
 
-def check_full_server(memory, label_size=1000, app="editor", machine="rig"):
-    """Returns how many dumps it took to fill the server."""
+def check_full_server(memory, label_size=1000, app="editor", machine="rig", later_memory=None):
+    """Returns how many dumps it took to fill the server. It's restarted under `later_memory`."""
     with server(memory):
         admin = log_in()
         send("POST", "/engineers", admin, {"name": "ann", "password": PASSWORD})
@@ -42,7 +42,7 @@ def check_full_server(memory, label_size=1000, app="editor", machine="rig"):
         send("DELETE", f"/machines/{machine}/keys/{issued['id']}", ann)
         send("DELETE", path_of(records[1]), ann)
 
-    with server(memory):
+    with server(later_memory or memory):
         ann = log_in("ann")
         send("PUT", f"/apps/{app}", ann, {"rules": masks()})
         send("DELETE", path_of(records[2]), ann)
