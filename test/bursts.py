@@ -1,0 +1,99 @@
+#!/usr/bin/env python3
+"""A burst that needs more memory than the server has gets no 500, and leaves no file behind."""
+import collections
+import concurrent.futures
+import contextlib
+import json
+import os
+import shutil
+import time
+
+from dump_format import dump
+from harness import begin_upload, download, form_start, is_on_disk, issue_key, masks, path_of
+from harness import request, send, server, set_up, upload, wait_until
+
+FULL = 65_536
+SECRET = b"TOKEN=hunter2"
+LARGE = dump([], [(4096, SECRET.ljust(16 << 20, b"\0"))])
+SMALL = dump([], [(4096, SECRET)])
+TABLES = dump([(b"%032d" % i, i, b"n") for i in range(FULL)], [(i, SECRET) for i in range(FULL)])
+
+
+@contextlib.contextmanager
+def fresh_server(title, memory, rules):
+    began = time.monotonic()
+    with server(memory):
+        yield set_up(rules)
+    shutil.rmtree("data")
+    print(f"{title} took {time.monotonic() - began:.1f} s")
+
+
+def at_once(call, items):
+    with concurrent.futures.ThreadPoolExecutor(len(items)) as pool:
+        return list(pool.map(call, items))
+
+
+def upload_all(key, file, count):
+    """The ticket allows 503 too, but here every one can have its turn."""
+    replies = at_once(lambda i: upload(key, file, form_start(signature=f"{i}")), range(count))
+    statuses = collections.Counter(status for status, _ in replies)
+    assert statuses == {201: count}, statuses
+    return [record for _, record in replies]
+
+
+def post_all(token, records, action, body=None):
+    replies = at_once(lambda it: request("POST", f"{path_of(it)}/{action}", token, body), records)
+    statuses = collections.Counter(reply.status for reply in replies)
+    assert statuses == {200: len(records)}, statuses
+    return [json.load(reply) for reply in replies]
+
+
+def listed(token, app):
+    page = json.load(send("GET", f"/apps/{app}/dumps?limit=200", token))
+    return sorted(record["id"] for record in page["dumps"])
+
+
+def delete_all(token, records):
+    assert listed(token, records[0]["app"]) == sorted(record["id"] for record in records)
+    for record in records:
+        send("DELETE", path_of(record), token)
+    wait_until(lambda: len(os.listdir("data/blobs")) == 3, "a dump's file is still there")
+    assert not is_on_disk(b"hunter2")
+
+
+for memory, rules, file, count in [
+    ("256M", masks(), LARGE, 200),
+    ("512M", masks(size=100), LARGE, 100),
+    ("1G", [], TABLES, 60),
+    ("256M", masks(20, 16), LARGE, 200),
+]:
+    with fresh_server(f"{count} uploads under {len(rules)} masks", memory, rules) as (token, key):
+        delete_all(token, upload_all(key, file, count))
+
+ENDING = masks()[0]["mask"].encode() + b"abc\0"
+for action in ["move", "strip"]:
+    with fresh_server(f"200 {action}s", "256M", []) as (token, key):
+        records = upload_all(key, LARGE[: -len(ENDING)] + ENDING, 200)
+        sizes = at_once(lambda it: len(download(token, it).read()), records[:50])
+        assert sizes == [len(LARGE)] * 50
+
+        for app in ["editor", "viewer"]:
+            send("PUT", f"/apps/{app}", token, {"rules": masks()})
+        body = {"to": "viewer", "strip": True} if action == "move" else None
+        records = post_all(token, records, action, body)
+        assert all(record["bytes_masked"] == 3 for record in records)
+        assert listed(token, "editor" if action == "move" else "viewer") == []
+        delete_all(token, records)
+
+for memory in [None, "256M"]:
+    with fresh_server("stalled uploads", memory, masks()) as (token, key):
+        other_key = issue_key(token, "other")["key"]
+        stalled = [begin_upload(key, len(LARGE)) for _ in range(100)]
+        for connection in stalled:
+            connection.send(LARGE[:1000])
+        time.sleep(3)
+
+        began = time.monotonic()
+        status, record = upload(other_key, SMALL)
+        assert status == 201 and time.monotonic() - began < 1, (status, time.monotonic() - began)
+        assert download(token, record).read() == SMALL
