@@ -27,6 +27,8 @@
 12. A move without `"strip": true` never changes a byte of a dump.
 13. However many dumps have been uploaded, an engineer can log in, set a rule and delete a dump,
     given the memory that README.md asks for.
+14. Within a minute of an upload, a strip or a move ending, however it ends, a running server has no
+    file left of it but the stored dump's.
 
 ## Other rules
 - The layout in README.md is the format. The reporter supplies the crash signature, and the service
@@ -64,7 +66,8 @@
   gets the whole file.
 - A dump that's held back has no repeat, since the same upload now loses more and is a new dump. If
   its tables can't be read, or it's damaged before its first byte to mask, it gets 503 and not 409.
-- What a crash leaves of an upload is never listed, and is deleted at the next start.
+- What a crash leaves of an upload is never listed, and is deleted at the next start. While the disk
+  refuses writes or deletions, a leftover file stays, and it's tried again every 10 s.
 - A machine's key can upload for any application, and outlasts the engineer who made it.
 - A machine has no quota. If one fills the records' share of memory, every application's uploads get
   507 until some dumps are deleted. Repeats, strips and moves add no record, so they still work.

@@ -247,6 +247,8 @@ The proofs stop there, and these are only tested:
 - That a data folder from before there were mask rules still works.
 - That replacing a file leaves the old file and record or the new ones, and no spare file. It's
   tried with kills, power cuts, a failing disk and SIGTERM.
+- That a server which keeps running deletes what a stopped or failed upload, strip or move leaves,
+  within a minute, and never a stored dump's file. Simulations try each fault in each of them.
 - That a move leaves the whole dump under one application, and no spare file. It's tried in the same
   ways.
 - That a sound dump does get moved, and then counts toward the new application's repeats and limits.

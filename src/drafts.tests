@@ -2,7 +2,8 @@
 import io
 import server/scenarios { start, stored_rows, wait }
 import ./scenes {
-  count_dump_files, crash, ids_under, move_to, send_dump, set_up, strip_again, with_server,
+  count_dump_files, crash, download, ids_under, move_to, send_dump, set_up, strip_again,
+  stripped_crash, with_server,
 }
 
 with scenarios
@@ -38,5 +39,23 @@ test "within a minute of any failure, and with no restart, only stored dumps hav
         expect admin.get("/apps/{app}/dumps/{id}/file").status() == 200
       }
     }
+  })
+}
+
+test "a sweep spares an upload that's still on its way, and a dump whose mark was left" {
+  with_server(() => {
+    (admin, rig) = set_up()
+    replay = "error(FileControl.remove_in, 1, failed(other))"
+    memory = "slow ".repeat(1_000)
+    (marked, slow) = simulate(replay: replay, () => {
+      first = send_dump(rig, crash())
+      expect io.list_names("data/blobs/-unfinished").size == 1
+      second = send_dump(rig.with_slow_body(45s).with_timeout(1m), crash(memory))
+      expect io.list_names("data/blobs/-unfinished").is_empty()
+      (first, second)
+    })
+
+    expect download(admin, slow).bytes() == stripped_crash(memory)
+    expect download(admin, marked).bytes() == stripped_crash()
   })
 }

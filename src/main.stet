@@ -14,6 +14,7 @@ import server/http
 import server/members
 import server/saved_state
 import ./apps
+import ./drafts { Drafts, KnownDrafts }
 import ./dumps
 import ./engineers
 import ./machines
@@ -47,7 +48,11 @@ claim never uses files except [
   http.serve,
   io.sync,
   state.remove_empty_files,
+  drafts.sweep,
 ]
+
+// Every dump's file is written as a draft, so it's swept up if it's left behind.
+claim never uses attachments.create except [drafts.create, state.keep_placeholder_file]
 
 // Only the server's own reading issues tickets or calls that port. It reads just to check a dump,
 // search it or rewrite it, and none of those can send what it reads.
@@ -78,6 +83,7 @@ fn add_routes(edit router: http.Router<Text>) {
   restripping.add_routes(edit router)
   moves.add_routes(edit router)
   stored_file.add_routes(edit router)
+  drafts.add_sweeper(edit router)
   router.health("/healthz", () => true)
 }
 
@@ -107,6 +113,7 @@ fn serve(files: attachments.Options, memory_limit: Size) {
       settings.Given = settings.give(DataFolder { path: folder }),
       settings.Given = settings.give(ReadingPort.choose(port)),
       settings.Given = settings.give(MemoryLimit { bytes: memory_limit }),
+      Drafts = KnownDrafts(),
       Tickets = OpenTickets() {
     members.add_admin_from_env("ADMIN_NAME", "ADMIN_PASSWORD", database)
     state.keep_placeholder_file()

@@ -1,5 +1,5 @@
 // Tries a kill, a power cut and a failing disk at each write and sync of a request.
-// A file that no row holds may stay until a start, so the checks come after one.
+// The checks come after a start, and drafts.tests has those of a server that keeps running.
 import tasks
 import server/scenarios {
   Reply, TestClient, count_files_containing, count_writes_containing, kill, power_loss, start,

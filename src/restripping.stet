@@ -7,10 +7,11 @@ import server/http { SignedIn }
 import server/rules
 import server/saved_state
 import server/verbs { Verbs }
+import ./drafts
 import ./dumps { DumpView }
 import ./intake { Intake, would_change }
 import ./note_rules { Rule, is_forbidden }
-import ./state { database, sync_unfinished_marks, App, Dump, Name, State }
+import ./state { database, sync_unfinished_marks, App, DraftId, Dump, Name, State }
 import ./stored_file { Reader }
 import ./tally { Tally }
 
@@ -49,7 +50,7 @@ fn Job.check_loss(self, notes_lost: Size, bytes_masked: Size) {
   }
 }
 
-data NewFile { file: File, notes_lost: Size, bytes_masked: Size }
+data NewFile { file: File, draft: DraftId, notes_lost: Size, bytes_masked: Size }
 
 fn strip(caller: SignedIn<Text>, app: Name, id: Str) -> DumpView {
   (dump, current) = dumps.find_with_rules(database.state(), app, id)
@@ -123,10 +124,11 @@ fn Job.rewrite(self, caller: SignedIn<Text>) -> Dump {
 
   var is_new_file = true
   tally = Tally(@rules())
-  attachments.create(
-    rules.caller(caller),
+
+  // allow(unused-provider): The source creates no file.
+  drafts.create(
+    caller,
     @to.name,
-    database.upload_folder(),
     @dump.file.blob.size,
     () => {
       // The store is given each of the stream's chunks, just as it came.
@@ -139,10 +141,14 @@ fn Job.rewrite(self, caller: SignedIn<Text>) -> Dump {
       if chunk is none { tally.post(intake.bytes_masked()) }
       chunk
     },
-    database,
-    (state, _, file) => {
+    (state, _, written) => {
       bytes_masked = tally.collect(edit state)
-      @save(edit state, NewFile { file, notes_lost, bytes_masked })
+      @save(edit state, NewFile {
+        file: written.file,
+        draft: written.draft,
+        notes_lost,
+        bytes_masked,
+      })
     },
   )
 }
@@ -217,6 +223,7 @@ fn Job.save(self, edit state: State, new_file: NewFile?) -> Dump {
     if is_copy and new.file.sha256 != dump.file.sha256 { fail stored_file.unreadable() }
 
     dump.file = new.file
+    dump.draft = new.draft
     dump.notes_kept -= new.notes_lost
     dump.notes_stripped += new.notes_lost
     dump.bytes_masked += new.bytes_masked

@@ -55,7 +55,10 @@ pub data Machine {}
 // A build or a crash signature, in the reporter's own words.
 pub type Label = Text where 1 <= it.size <= 1_000
 
-// `file` is the stripped dump, which is deleted along with this row.
+pub type DraftId = u64
+
+// `file` is the stripped dump, which is deleted along with this row. `draft` is the one that wrote
+// it, as drafts.stet explains, unless that was before there were drafts.
 pub data Dump {
   build: Label,
   signature: Label,
@@ -66,6 +69,7 @@ pub data Dump {
   notes_stripped: Int,
   bytes_masked: Int = 0,
   file: attachments.File,
+  draft: DraftId? = none,
 }
 
 data Placeholder { file: attachments.File }
@@ -79,6 +83,9 @@ pub type State {
 
   // Counts on their way to a record, which tally.stet explains.
   pub tallies: store.Table<Text, Size, store.Unsaved> = store.Table(),
+
+  // It's here so that a sweep has something to write, as drafts.stet explains.
+  pub sweep_count: Int = 0,
 
   // One empty file, which `keep_placeholder_file` explains.
   placeholder: store.Table<Text, Placeholder> = store.Table(),
@@ -128,23 +135,23 @@ pub fn keep_placeholder_file() {
 
 pub data DataFolder { path: Path }
 
+pub fn blobs_folder() -> Path { "{settings.Given<DataFolder>.get().path}/blobs" }
+
 // The store deletes a file that has no row only if it finds that file's mark in this folder. It
 // doesn't sync the mark until the file is whole, so a power cut could lose the mark and leave the
 // dump on the disk for good. Call this once the file has been made, and before it gets any bytes.
 pub fn sync_unfinished_marks() {
-  io.sync("{settings.Given<DataFolder>.get().path}/blobs/-unfinished") catch e {
-    fail e.no_effect_error()
-  }
+  io.sync("{blobs_folder()}/-unfinished") catch e { fail e.no_effect_error() }
 }
 
 // A power cut that comes before that sync can still leave a file with no mark, but only an empty
 // one. A finished file is never empty, since it has a trailer. Call this before serving.
 pub fn remove_empty_files() {
-  folder = settings.Given<DataFolder>.get().path
-  for name in io.list_names("{folder}/blobs") {
+  folder = blobs_folder()
+  for name in io.list_names(folder) {
     if name.starts_with("-") { continue }  // It's the store's own.
 
-    path: Path = "{folder}/blobs/{name}"
+    path: Path = "{folder}/{name}"
     if io.stat_no_follow(path) is some(stat) and stat.kind is :file and stat.size == 0 {
       io.remove(path)
     }
@@ -157,7 +164,7 @@ pub State is saved_state.Stored {
 
   fn rules(before: State, after: State, edit tx: Tx) {
     // A new table won't compile until it's listed here.
-    State { apps, machines: _, dumps, tallies: _, placeholder: _ } = after
+    State { apps, machines: _, dumps, tallies: _, sweep_count: _, placeholder: _ } = after
 
     versions_rise = apps.all_changes(before.apps, (_, was, now) => is_valid_edit(was, now))
     kept_versions_rise = tx.keeps_rule("new rules get a new version", versions_rise)

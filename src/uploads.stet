@@ -5,9 +5,9 @@ import multipart
 import server/api_keys
 import server/attachments
 import server/http { Request, Response, SignedIn }
-import server/rules
 import server/saved_state { Tx }
 import server/verbs { Verbs }
+import ./drafts
 import ./dumps
 import ./intake { Intake }
 import ./memory
@@ -80,10 +80,11 @@ fn upload(caller: SignedIn<Text>, edit out: http.Stream, request: Request, app: 
   // The file is synced before its row is saved, and is deleted if the row never is.
   var is_new_file = true
   tally = Tally(current.rules)
-  response = attachments.create(
-    rules.caller(caller),
+
+  // allow(unused-provider): The source creates no file.
+  response = drafts.create(
+    caller,
     app,
-    database.upload_folder(),
     max_upload_size,
     () => {
       // The store is given each of the stream's chunks, just as it came.
@@ -105,8 +106,7 @@ fn upload(caller: SignedIn<Text>, edit out: http.Stream, request: Request, app: 
       if chunk is none { tally.post(intake.bytes_masked()) }
       chunk
     },
-    database,
-    (state, tx, file) => {
+    (state, tx, written) => {
       rules_version = current.rules_version
       bytes_masked = tally.collect(edit state)
       add_dump(edit state, edit tx, app, current, Dump {
@@ -118,7 +118,8 @@ fn upload(caller: SignedIn<Text>, edit out: http.Stream, request: Request, app: 
         notes_kept,
         notes_stripped,
         bytes_masked,
-        file,
+        file: written.file,
+        draft: written.draft,
       })
     },
   )
@@ -176,7 +177,8 @@ fn add_dump(edit state: State, edit tx: Tx, app: Str, stripped_by: App, dump: Du
       and tables.apps.row(app) == stripped_by
       and tables.dumps.row((app, id)) is some(first)
       and first.report_key(app) == dump.report_key(app)
-      and renewed == Dump { ..first, rules_version: dump.rules_version, file: dump.file }
+      and renewed
+        == Dump { ..first, rules_version: dump.rules_version, file: dump.file, draft: dump.draft }
   }
 
   // An upload is never answered and then thrown away.
@@ -188,7 +190,13 @@ fn add_dump(edit state: State, edit tx: Tx, app: Str, stripped_by: App, dump: Du
   // and only reading all of it could tell, so the new one always takes its place.
   oldest_alike = state.dumps.all_with_key(it => it.report, dump.report_key(app)).limit(1).to_list()
   if oldest_alike.first() is some(((_, first_id), first)) {
-    renewed = Dump { ..first, rules_version: dump.rules_version, file: dump.file }
+    renewed = Dump {
+      ..first,
+      rules_version: dump.rules_version,
+      file: dump.file,
+      draft: dump.draft,
+    }
+
     state.replace_dump(app, first_id, renewed)
     return http.json_of(200, dumps.view(app, first_id, renewed))
   }
