@@ -71,6 +71,10 @@
 - A machine's key can upload for any application, and outlasts the engineer who made it.
 - A machine has no quota. If one fills the records' share of memory, every application's uploads get
   507 until some dumps are deleted. Repeats, strips and moves add no record, so they still work.
+- A request that there's no memory for yet waits. Each machine's uploads wait in order, as do all
+  downloads, and all strips and moves. A strip or a move whose rules change as it waits gets 409
+  `rules_changed`, and so may an upload. A download, a strip or a move may get 503 if it has waited
+  for over 10 minutes.
 - While a stored dump has a note that matches a current rule, or a byte that one would change, its
   download, whole or resumed, gets 409 `needs_stripping`. It's still listed, shown and deletable.
   Setting rules changes no stored dump, so removing the rule frees it. A download that began before

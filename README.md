@@ -55,9 +55,35 @@ at least 256M.** Then engineers can log in, set rules, revoke keys, and download
 dumps, however many have been uploaded.
 
 A dump's record is kept in memory, and counts as 1.3 KB, or up to 13 KB with the longest build,
-signature and names. Records may have three eighths of the limit, or five eighths less 64 MiB if
-that's more. After that a new dump gets 507, until some are deleted. So 256M holds 7,000 to 75,000
-dumps, and 1G holds six times as many. A data folder that already has more still opens.
+signature and names. Records may have five eighths of the limit less 72 MiB, or a third of a limit
+that's under 256M. After that a new dump gets 507, until some are deleted. So 256M holds 7,000 to
+70,000 dumps, and 1G holds six times as many. A data folder that already has more still opens.
+
+**A burst needs no more than 256M, since what doesn't fit waits its turn.** A dump's size makes no
+difference. Each request needs the sum of these:
+
+| For | It needs |
+|-|-|
+| An upload | 0.2 MiB |
+| A strip, a move, or the check before a download | 1 MiB |
+| Its masks, which for a move are both applications' | 1.1 KB for each byte of them, so 4 MiB for 200 of 20 bytes, and 21 MiB for 200 of 100 |
+| Its dump's tables | 9 times their size, so 43 MiB for two full ones |
+
+For a burst to run with no waiting, set the limit to three times what its requests need together,
+plus twice the records' memory, plus 256M. For 200 uploads under 200 masks of 20 bytes, that's 3G.
+
+A busy machine always leaves room for other machines and for engineers, so its stalled uploads hold
+up only its own. A request that needs most of what's left, such as a strip of full tables on a full
+server, may have to wait for them. Revoking the machine's key ends them.
+
+A request gets 503 `busy`, changes nothing, and can be sent again, if any of these is so:
+- It has waited for an hour.
+- Too many are waiting already, which under 256M is 300 to 600.
+- The server is too full for it. At 256M, a server that's full of records can't move two full
+  tables under 400 of the longest masks, or take many forms with large text fields at once.
+
+If a burst begins while a full server is working on two full tables, that request may still run out
+of memory and get 500. Its unfinished file is deleted within a minute, like any other.
 
 ## Downloading
 A dump's whole file is checked before its download begins, which takes under a second for each GiB.
@@ -160,8 +186,9 @@ nothing.
 **The check** is proved:
 - The header and the tables are read by the layout above. The check passes exactly if every range is
   inside the file, no two overlap, none overlaps the header or the tables, and each count matches.
-- The check and the stripper refuse no dump that passes and has a usable header. That's one of
-  version 1, which gives neither table a size of more than 65,536 entries.
+- The check and the stripper refuse no dump that passes and has a usable header, unless it can't get
+  its memory. A usable header is of version 1, and gives neither table a size of more than 65,536
+  entries.
 - If the header is usable, a refusal names the first bad entry of the whole upload, for a reason
   that's true of it. For a wrong count, that's the first entry that's missing or spare. For an
   overlap, the other entry is the first one that it overlaps.
@@ -225,6 +252,10 @@ file, and shows that to the port. This much is proved:
   a record or an error for the reply. It isn't proved that those hold nothing that it read.
 - No other code sends a stored file, but for the download route.
 
+**The rule for sharing a pool of memory** is proved to give out no more than is free, to refuse nobody
+who holds none of it if their request fits, and to make anyone else leave some free. The counts that
+it's given are only tested, as is a request that has a pool to itself.
+
 **For every route,** it's proved that changed rules get a new version, and that a dump is saved only
 under the current one. A stored dump keeps its build, signature, machine and `received_at`, even
 when it's moved. Its `notes_kept` can only fall, by as much as `notes_stripped` rises, and its
@@ -232,6 +263,9 @@ when it's moved. Its `notes_kept` can only fall, by as much as `notes_stripped` 
 change too. It's also proved that every route but `/login` and `/healthz` asks for a token or a key.
 
 The proofs stop there, and these are only tested:
+- That bursts fit in memory and wait their turn, and that engineers can work on a full server.
+  Scripts try the built server under 256M to 1G, since all the sizes above come from measuring it.
+  slow/every_filling.py tries more shapes of record, and the gate doesn't run it.
 - That the bytes which the proofs call the upload are the form's whole file, and that the store
   saves what it's handed.
 - That the server's reader gets a stored file whole and in order, and that damage which it meets

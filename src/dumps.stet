@@ -6,6 +6,7 @@ import server/http { Request, Response, SignedIn }
 import server/saved_state
 import server/verbs { Verbs }
 import ./intake { would_change }
+import ./memory
 import ./note_rules { has_masks, is_forbidden, must_strip }
 import ./paging { PageSize }
 import ./state { database, App, Dump, Label, Name, State }
@@ -111,7 +112,7 @@ fn needs_stripping(dump: Dump, current: App) -> Bool {
   // A dump was stripped by the rules of its version. Under any others, its own file decides.
   claim if dump.rules_version == current.rules_version { succeeds and not result }
   claim if succeeds and dump.rules_version != current.rules_version and has_masks(current.rules) {
-    last would_change(used, _, _) returned answer and used == current.rules and answer == result
+    last would_change(used) returned answer and used == current.rules and answer == result
   }
 
   claim before Reader.new(file) { file == dump.file and Reader.new never called }
@@ -127,12 +128,14 @@ fn needs_stripping(dump: Dump, current: App) -> Bool {
   }
 
   if dump.rules_version == current.rules_version { return false }
+
+  budget = memory.budget_for(:downloads)
   if has_masks(current.rules) {
-    var stored = Reader(dump.file)
-    return would_change(current.rules, dump.file.blob.size, () => stored.next())
+    var stored = Reader(dump.file, budget)
+    return would_change(current.rules, dump.file.blob.size, budget, () => stored.next())
   }
 
-  stored_file.read_head(dump.file).notes.any(note => must_strip(current.rules, note))
+  stored_file.read_head(dump.file, budget).notes.any(note => must_strip(current.rules, note))
 }
 
 fn send_file(_: SignedIn<Text>, edit out: http.Stream, request: Request, app: Name, id: Str) {
@@ -177,7 +180,7 @@ fn send_unless_held_back(
   }
 
   // The store finds damage only as it sends, which is too late to change the status.
-  stored_file.check_whole(dump.file)
+  stored_file.check_whole(dump.file, memory.budget_for(:downloads))
   attachments.send(
     request,
     database.upload_folder(),

@@ -5,6 +5,7 @@ import error
 import ./container { BadHeader, EntryId, Head, has_usable_header, is_head_of }
 import ./incoming { Incoming, Source }
 import ./note_rules { Rule, is_forbidden }
+import ./rooms { Budget, Room }
 import ./stripping { Stripper, has_nothing_to_mask, is_stripped }
 import ./table_check { BadEntry, first_bad_entry, is_first_bad }
 
@@ -15,6 +16,8 @@ pub type Intake {
   // All that `next` has returned, and what it has still to return of the chunks that held the head.
   pub readonly given: ProofOnly<List<u8>> = proof_only([]),
   waiting: List<u8>,
+
+  room: Room,
 }
   claim @stripper.uploaded_file() == @upload.received
   claim @stripper.stored_file() == @given + @waiting
@@ -34,25 +37,32 @@ spec fn Intake.is_clean_so_far(self, rules: [Rule]) -> Bool {
     and has_nothing_to_mask(@upload.received, @stripper.original, rules)
 }
 
+// The most memory that a stream was measured to need for its tables, and for finding its masks.
+// That's twice what it keeps, since a call of the store may ask for room to copy all of it.
+pub fn table_bytes(head_size: Size, rules: [Rule]) -> Size {
+  9 * head_size + 1_100 * rules.sum(rule => rule.mask?.size else 0)
+}
+
 // `source` has to fail rather than give more than `max_size` bytes.
-pub fn Intake.start(rules: [Rule], max_size: Size, source: Source) -> Intake {
+pub fn Intake.start(rules: [Rule], max_size: Size, budget: Budget, source: Source) -> Intake {
   claim if succeeds { result.stripper.rules == rules and result.given == [] }
 
-  // A sound dump isn't refused, since each of these two has to show what's wrong with it.
+  // A sound dump isn't refused, since each of the last two has to show what's wrong with it.
   claim if fails {
-    Incoming.next failed _ or header_error called or entry_error called
+    Incoming.next failed _ or Budget.wait_for failed _ or header_error called or entry_error called
   }
 
   var upload = Incoming(), start = List<u8>()
   upload.fill(edit start, container.header_size, source)
   size = container.head_size(start) catch problem { fail header_error(problem, upload) }
+  room = budget.wait_for(:tables, table_bytes(size, rules))
   upload.fill(edit start, size, source)
   head = container.read_head(start) catch problem { fail header_error(problem, upload) }
-  if Stripper.start(head, rules, max_size) is some(fresh) {
+  if Stripper.start(head, rules, max_size) is some((fresh, head_bytes)) {
     var stripper = fresh
     kept = stripper.push(start)
-    waiting = stripper.head_bytes + kept
-    return Intake { upload, stripper, waiting }
+    waiting = head_bytes + kept
+    return Intake { upload, stripper, waiting, room }
   }
 
   // An earlier entry may turn out to be outside the file, so the refusal waits for its size.
@@ -108,14 +118,14 @@ pub fn Intake.notes_lost(self) -> Size {
   claim (result == 0)
     == every note in @stripper.original.notes { not is_forbidden(@stripper.rules, note) }
 
-  @stripper.original.notes.size - @stripper.kept.notes.size
+  @stripper.original.notes.size - @stripper.notes_kept
 }
 
 pub fn Intake.bytes_masked(self) -> Size { @stripper.bytes_masked() }
 
 // Returns whether stripping a stored dump would take a note from it, or change a byte of it. If it
 // wouldn't, all of the dump has been read.
-pub fn would_change(rules: [Rule], size: Size, source: Source) -> Bool {
+pub fn would_change(rules: [Rule], size: Size, budget: Budget, source: Source) -> Bool {
   claim Intake.start.calls.size <= 1
   claim if succeeds and not result {
     any Intake.next(stream) returned none {
@@ -128,7 +138,7 @@ pub fn would_change(rules: [Rule], size: Size, source: Source) -> Bool {
       or any Intake.next(stream) returned _ { not stream.is_clean_so_far(rules) }
   }
 
-  var intake = Intake.start(rules, size, source)
+  var intake = Intake.start(rules, size, budget, source)
   if intake.notes_lost() > 0 or intake.bytes_masked() > 0 { return true }
 
   loop {

@@ -1,8 +1,13 @@
+import ./rooms { Ledger, PoolSize, Rooms }
 import ./samples { dump, note }
+
+with Rooms = Ledger()
 
 fn stream_through(file: [u8], chunk_size: Int) -> List<u8> {
   var chunks = file.chunks(chunk_size).map(chunk => copy chunk).reversed(), stored = List<u8>()
-  var intake = Intake.start([Rule { owner: "ENV" }], 1 << 32, () => chunks.pop())
+  pool = PoolSize { bytes: 1 << 30, kept_free: 0 }
+  budget = Budget { party: :rewrites, buffers: pool, tables: pool }
+  var intake = Intake.start([Rule { owner: "ENV" }], 1 << 32, budget, () => chunks.pop())
   while intake.next(() => chunks.pop()) is some(chunk) { stored.extend(chunk) }
   stored
 }

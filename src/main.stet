@@ -21,6 +21,7 @@ import ./machines
 import ./memory { MemoryLimit }
 import ./moves
 import ./restripping
+import ./rooms { Ledger, Rooms }
 import ./state { database, DataFolder, State }
 import ./stored_file { OpenTickets, ReadingPort, Tickets }
 import ./uploads
@@ -113,6 +114,7 @@ fn serve(files: attachments.Options, memory_limit: Size) {
       settings.Given = settings.give(DataFolder { path: folder }),
       settings.Given = settings.give(ReadingPort.choose(port)),
       settings.Given = settings.give(MemoryLimit { bytes: memory_limit }),
+      Rooms = Ledger(),
       Drafts = KnownDrafts(),
       Tickets = OpenTickets() {
     members.add_admin_from_env("ADMIN_NAME", "ADMIN_PASSWORD", database)

@@ -102,12 +102,13 @@ test "a moved dump takes up the new application's room, and frees the old one's"
 }
 
 test "uploads stop at the records' share of memory, which repeats, strips and moves don't need" {
-  // Three eighths of this is room for five of these records.
-  scenarios.run(() => serve_with(memory_limit: 20_000), settings: admin_settings, () => {
+  // This is room for five of these records.
+  scenarios.run(() => serve_with(memory_limit: 21_000), settings: admin_settings, () => {
     (admin, rig) = set_up()
     _ = admin.put("/apps/viewer", `{"rules":[]}`)
+    rigs = List.filled_by(9, i => with_key("box-{i}", issue_key(admin, "box-{i}")))
     replies =
-      tasks.map_index(9, i => send_dump(rig, crash("stack {i}"), ["editor", "viewer"][i % 2]))
+      tasks.map_index(9, i => send_dump(rigs[i], crash("stack {i}"), ["editor", "viewer"][i % 2]))
     stored = replies.filter(reply => reply.status() == 201)
     expect stored.size == 5 and replies.count(reply => reply.status() == 507) == 4
 
@@ -115,7 +116,7 @@ test "uploads stop at the records' share of memory, which repeats, strips and mo
     expect send_dump(rig, crash()).status() == 507 and count_dump_files() == 5
     first = replies.find_where(reply => reply.status() == 201) else panic("five were stored")
     app = stored[0].text_at("app")
-    expect send_dump(rig, crash("stack {first}"), app).status() == 200
+    expect send_dump(rigs[first], crash("stack {first}"), app).status() == 200
 
     _ = admin.put("/apps/{app}", `{"rules":[{"type":1}]}`)
     expect strip_again(admin, stored[0]).int_at("notes_kept") == 0
@@ -124,6 +125,24 @@ test "uploads stop at the records' share of memory, which repeats, strips and mo
 
     expect admin.delete("/apps/tools/dumps/{stored[0].text_at("id")}").status() == 204
     expect send_dump(rig, crash()).status() == 201
+  })
+}
+
+test "with room for one at a time, uploads, strips, moves and downloads all get their turns" {
+  set_time_limit(2m)
+  scenarios.run(() => serve_with(memory_limit: 4 << 20), settings: admin_settings, () => {
+    (admin, rig) = set_up()
+    _ = admin.put("/apps/viewer", `{"rules":[{"mask":"PW="}]}`)
+    stored = List.filled_by(3, i => send_dump(rig, crash("stack {i}")))
+    _ = admin.put("/apps/editor", `{"rules":[{"owner":"ENV"},{"mask":"KEY="}]}`)
+    replies = simulate(only: [], () => tasks.map_index(6, i => match i {
+      0 => strip_again(admin, stored[0])
+      1 => move_to("viewer", admin, stored[1])
+      2 => download(admin, stored[2])
+      else => send_dump(rig, crash("stack {i}"))
+    }))
+
+    expect replies.map(reply => reply.status()) == [200, 200, 200, 201, 201, 201]
   })
 }
 

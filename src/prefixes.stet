@@ -62,6 +62,7 @@ pub fn Finder.new(prefixes: [List<u8>]) -> Finder {
   // A state's fallback is the state of its word without the first byte.
   var words: List<List<u8>> = [[]], fallbacks: List<State> = [start]
   var moves = List<[State; 256]>()
+  moves.reserve(1 + prefixes.sum(prefix => prefix.size))  // Growing could take twice the memory.
   while moves.size < words.size {
     invariant has_fallbacks(words, fallbacks, prefixes)
     invariant every state, done in moves { is_row_for(words[state], done, words, prefixes) }

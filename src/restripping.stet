@@ -10,6 +10,7 @@ import server/verbs { Verbs }
 import ./drafts
 import ./dumps { DumpView }
 import ./intake { Intake, would_change }
+import ./memory
 import ./note_rules { Rule, is_forbidden }
 import ./state { database, sync_unfinished_marks, App, DraftId, Dump, Name, State }
 import ./stored_file { Reader }
@@ -86,11 +87,12 @@ pub fn Job.run(self, caller: SignedIn<Text>) -> Dump {
 fn Job.is_needed(self) -> Bool {
   claim before Reader.new(file) { file == @dump.file and Reader.new never called }
   claim if succeeds {
-    last would_change(used, _, _) returned answer and used == @rules() and answer == result
+    last would_change(used) returned answer and used == @rules() and answer == result
   }
 
-  var old_file = Reader(@dump.file)
-  would_change(@rules(), @dump.file.blob.size, () => @read(edit old_file))
+  budget = memory.budget_for(:rewrites)
+  var old_file = Reader(@dump.file, budget)
+  would_change(@rules(), @dump.file.blob.size, budget, () => @read(edit old_file))
 }
 
 fn Job.rewrite(self, caller: SignedIn<Text>) -> Dump {
@@ -117,8 +119,9 @@ fn Job.rewrite(self, caller: SignedIn<Text>) -> Dump {
   // It counts against the limits of the application that the dump ends up under.
   claim before attachments.create(_, owner) { owner == @to.name }
 
-  var old_file = Reader(@dump.file)
-  var intake = Intake.start(@rules(), @dump.file.blob.size, () => @read(edit old_file))
+  budget = memory.budget_for(:rewrites)
+  var old_file = Reader(@dump.file, budget)
+  var intake = Intake.start(@rules(), @dump.file.blob.size, budget, () => @read(edit old_file))
   notes_lost = intake.notes_lost()
   @check_loss(notes_lost, intake.bytes_masked())
 

@@ -15,9 +15,14 @@ import server/http { Request, SignedIn }
 import server/verbs { Verbs }
 import ./container { Head, is_head_of }
 import ./incoming { Incoming }
+import ./intake { table_bytes }
+import ./rooms { Budget, Room }
 import ./state { database }
 
-const chunk_size = 1 << 20
+const chunk_size = 256 << 10
+
+// The most that a reader, its sender and the writing of a new file were measured to hold in chunks.
+const buffer_bytes = 1 << 20
 
 // Either end waits this long for the other, which may be waiting for a slow disk.
 const max_silence = 10m
@@ -133,9 +138,9 @@ fn send_to_reader(reader: SignedIn<Bearer>, edit out: http.Stream, request: Requ
   )
 }
 
-pub type Reader { ticket: Ticket, connection: net.Conn, left: Size, arrived: List<u8> }
+pub type Reader { room: Room, ticket: Ticket, connection: net.Conn, left: Size, arrived: List<u8> }
 
-pub fn Reader.new(file: File) -> Reader {
+pub fn Reader.new(file: File, budget: Budget) -> Reader {
   // It issues one ticket, which is for this file and is made of 32 random bytes.
   claim before Tickets.add(hash, issued_for) {
     issued_for == file
@@ -149,6 +154,7 @@ pub fn Reader.new(file: File) -> Reader {
   claim before net.connect(host, port) { host == "127.0.0.1" and is_reading_port(port) }
   claim never uses net.Net.connect except [net.connect]
 
+  room = budget.wait_for(:buffers, buffer_bytes)
   token = codec.hex(Random.bytes(32))
   ticket = Ticket { hash: codec.hex(sha256.sha256(token)) }
   Tickets.add(ticket.hash, file)
@@ -165,7 +171,13 @@ pub fn Reader.new(file: File) -> Reader {
   loop {
     if reply.find_bytes("\r\n\r\n") is some(end) {
       if not reply.starts_with("HTTP/1.1 200") { fail unreadable() }
-      return Reader { ticket, connection, left: file.blob.size, arrived: copy reply[end + 4..] }
+      return Reader {
+        room,
+        ticket,
+        connection,
+        left: file.blob.size,
+        arrived: copy reply[end + 4..],
+      }
     }
 
     receive(connection, edit reply)
@@ -192,24 +204,25 @@ fn receive(connection: net.Conn, edit into: List<u8>) {
 pub fn unreadable() -> error.Error { error.unavailable("a dump's file can't be read") }
 
 // Fails if any part of the file is damaged.
-pub fn check_whole(file: File) {
+pub fn check_whole(file: File, budget: Budget) {
   claim before Reader.new(source) { source == file }
   claim if succeeds { last Reader.next returned none }
   claim never uses http.ServerTransport  // So what it reads isn't sent to the client.
 
-  var reader = Reader(file)
+  var reader = Reader(file, budget)
   while reader.next() is not none {}
 }
 
-pub fn read_head(file: File) -> Head {
+pub fn read_head(file: File, budget: Budget) -> Head {
   claim before Reader.new(source) { source == file }
   claim if succeeds {
     last Incoming.fill(_, bytes, _, _) returned _ and is_head_of(result, bytes)
   }
 
-  var reader = Reader(file), stored = Incoming(), start = List<u8>()
+  var reader = Reader(file, budget), stored = Incoming(), start = List<u8>()
   stored.fill(edit start, container.header_size, () => reader.next())
   size = container.head_size(start) catch _ { fail unreadable() }
+  _room = budget.wait_for(:tables, table_bytes(size, []))
   stored.fill(edit start, size, () => reader.next())
   container.read_head(start) catch _ { fail unreadable() }
 }

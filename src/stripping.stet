@@ -12,11 +12,12 @@ pub type Stripper {
   pub readonly original: Head,
 
   // The original head without the stripped notes, and the same with its offsets rewritten.
-  pub readonly kept: Head,
-  pub readonly stored: Head,
+  pub readonly kept: ProofOnly<Head>,
+  pub readonly stored: ProofOnly<Head>,
+  pub readonly notes_kept: Size,
 
   // What the stored dump begins with. The rest is what `push` returns.
-  pub readonly head_bytes: List<u8>,
+  pub readonly head_bytes: ProofOnly<List<u8>>,
 
   // The upload is masked where it lies, and then packed.
   masker: Masker,
@@ -25,7 +26,7 @@ pub type Stripper {
   claim @head_bytes.size == @stored.size and @packer.sources == ranges_in(@kept)
   claim every range in ranges_in(@kept) { ranges_in(@original).has(range) }
   claim @kept.notes == @original.notes.filter(note => not is_forbidden(@rules, note))
-  claim @kept.segments == @original.segments
+  claim @kept.segments == @original.segments and @notes_kept == @kept.notes.size
   claim every range in ranges_in(@kept) { has_no_secret(range, @original, @rules) }
   claim is_moved(@kept, @stored, @packer.targets)
   claim @stored.size == 24 + 52 * @stored.notes.size + 24 * @stored.segments.size
@@ -70,21 +71,22 @@ pub spec fn Stripper.masked_file(self) -> [u8] { @masker.output }
 
 pub spec fn Stripper.stored_file(self) -> [u8] { @head_bytes + @packer.output }
 
-// Returns none if the tables would be unsound even in a file of `max_size`. The first bad entry
-// then depends on the file's real size, which isn't known yet.
-pub fn Stripper.start(head: Head, rules: [Rule], max_size: Size) -> Stripper? {
+// Also returns the stored dump's head, or returns none if the tables would be unsound even in a
+// file of `max_size`. The first bad entry then depends on the file's real size, which isn't known
+// yet.
+pub fn Stripper.start(head: Head, rules: [Rule], max_size: Size) -> (Stripper, List<u8>)? {
   claim (result is not none) == is_sound(head, max_size)
-  claim if result is some(stripper) {
+  claim if result is some((stripper, first_bytes)) {
     stripper.original == head
       and stripper.rules == rules
-      and stripper.stored_file() == stripper.head_bytes
+      and stripper.stored_file() == first_bytes
       and stripper.uploaded_file() == []
       and stripper.kept.notes == head.notes.filter(note => not is_forbidden(rules, note))
       and stripper.kept.segments == head.segments
   }
 
   // No note that's stored matches a rule.
-  claim if result is some(stripper) {
+  claim if result is some((stripper, _)) {
     every note in stripper.stored.notes { not is_forbidden(rules, note) }
   }
 
@@ -95,7 +97,18 @@ pub fn Stripper.start(head: Head, rules: [Rule], max_size: Size) -> Stripper? {
   stored = moved(kept, packer.targets)
   head_bytes = container.write_head(stored.notes, stored.segments)
   masker = Masker(head.segments.map(segment => segment.range), mask_prefixes(rules))
-  Stripper { rules: proof_only(rules), original: head, kept, stored, head_bytes, masker, packer }
+  stripper = Stripper {
+    rules: proof_only(rules),
+    original: head,
+    kept: proof_only(kept),
+    stored: proof_only(stored),
+    notes_kept: kept.notes.size,
+    head_bytes: proof_only(head_bytes),
+    masker,
+    packer,
+  }
+
+  (stripper, head_bytes)
 }
 
 fn moved(kept: Head, targets: [Range]) -> Head {

@@ -1,8 +1,8 @@
 import ./samples { SampleNote, dump, note }
 
 fn strip(file: [u8], rules: [Rule], chunk_size: Int = 1_000) -> List<u8> {
-  var stripper = Stripper.start(container.read_head(file), rules, 1 << 32) else fail Unsound {}
-  var stored = copy stripper.head_bytes
+  (fresh, head) = Stripper.start(container.read_head(file), rules, 1 << 32) else fail Unsound {}
+  var stripper = fresh, stored = head
   for chunk in file.chunks(chunk_size) { stored.append(stripper.push(chunk)) }
   if stripper.refusal() is some(bad) { fail bad }
   stored

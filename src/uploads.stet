@@ -11,10 +11,14 @@ import ./drafts
 import ./dumps
 import ./intake { Intake }
 import ./memory
+import ./rooms { Party }
 import ./state { database, sync_unfinished_marks, App, Dump, Label, Name, State }
 import ./tally { Tally }
 
 const max_upload_size = 4 << 30
+
+// The most that an upload was measured to hold, apart from its masks and tables.
+const buffer_bytes = 224 << 10
 
 pub fn add_routes(edit router: http.Router<Text>) {
   options = http.Options {
@@ -55,13 +59,17 @@ fn upload(caller: SignedIn<Text>, edit out: http.Stream, request: Request, app: 
   machine =
     api_keys.team_of(database.members(), caller) else fail error.new(401, code: "key_revoked")
 
+  budget = memory.budget_for(Party.of_machine(machine))
+  _room = budget.wait_for(:buffers, buffer_bytes)
+
   // Without this refusal, a misspelled name would have its dumps stored with nothing stripped.
   current = database.state().apps.get(app)
     else fail error.new(404, "this application has no rules yet", code: "unknown_app")
 
   var form =
     multipart.form(request.header("content-type"), max_files: 1, max_bytes: max_upload_size)
-  part = form.next_file(() => out.next_chunk(request))
+  var field_bytes: Size = 0
+  part = form.next_file(() => receive(edit out, request, edit field_bytes))
   _ = error.check_field(
     "dump",
     if part?.field_name == "dump" { part } else { none },
@@ -69,12 +77,12 @@ fn upload(caller: SignedIn<Text>, edit out: http.Stream, request: Request, app: 
   )
   (build, signature) = (label_in(edit form, "build"), label_in(edit form, "signature"))
 
-  var intake = Intake.start(
-    current.rules,
-    max_upload_size,
-    () => form.next_chunk(() => out.next_chunk(request)),
-  )
-  notes_kept = intake.stripper.kept.notes.size
+  var intake = Intake.start(current.rules, max_upload_size, budget, () => {
+    var bytes: Size = 0
+    form.next_chunk(() => receive(edit out, request, edit bytes))
+  })
+
+  notes_kept = intake.stripper.notes_kept
   notes_stripped = intake.notes_lost()
 
   // The file is synced before its row is saved, and is deleted if the row never is.
@@ -127,6 +135,15 @@ fn upload(caller: SignedIn<Text>, edit out: http.Stream, request: Request, app: 
   out.send(response)
 }
 
+// `earlier` counts what the form has taken without giving any of the dump. That's its text fields,
+// of which it keeps up to 1 MiB, and for which the upload took no room.
+fn receive(edit out: http.Stream, request: Request, edit earlier: Size) -> List<u8>? {
+  if earlier > 64 << 10 { rooms.refuse_if_short_of(32 << 20) }
+  chunk = try out.next_chunk(request)
+  earlier += chunk.size
+  chunk
+}
+
 fn label_in(edit form: multipart.Reader, name: Str) -> Label {
   text = error.check_field(name, form.field_so_far(name), "has to come before the dump")
   error.check_field(name, Label.of(text), "must have 1 to 1,000 bytes")
@@ -143,11 +160,14 @@ fn next_for_store(
 ) -> List<u8>? {
   // Much may arrive that gives the store nothing, such as the rest of the form, and a file that was
   // stripped by old rules mustn't stay on the disk meanwhile.
-  chunk = intake.next(() => form.next_chunk(() => {
-    arrived = out.next_chunk(request)
-    check_rules(database.state(), app, stripped_by)
-    arrived
-  }))
+  chunk = intake.next(() => {
+    var bytes: Size = 0
+    form.next_chunk(() => {
+      arrived = receive(edit out, request, edit bytes)
+      check_rules(database.state(), app, stripped_by)
+      arrived
+    })
+  })
 
   // This chunk may have arrived earlier, with the head.
   check_rules(database.state(), app, stripped_by)

@@ -9,8 +9,8 @@ import shutil
 import time
 
 from dump_format import dump
-from harness import begin_upload, download, form_start, is_on_disk, issue_key, masks, path_of
-from harness import request, send, server, set_up, upload, wait_until
+from harness import PART, begin_upload, download, form_start, is_on_disk, issue_key, masks
+from harness import path_of, request, send, server, set_up, upload, wait_until
 
 FULL = 65_536
 SECRET = b"TOKEN=hunter2"
@@ -84,6 +84,13 @@ for action in ["move", "strip"]:
         assert all(record["bytes_masked"] == 3 for record in records)
         assert listed(token, "editor" if action == "move" else "viewer") == []
         delete_all(token, records)
+
+# A form's text fields are kept in memory too, and how large they are isn't known beforehand.
+with fresh_server("uploads with long fields", "256M", masks()) as (token, key):
+    log = PART + b"log\r\n\r\n%s\r\n" % (b"l" * 1_000_000)
+    replies = at_once(lambda i: upload(key, LARGE, log + form_start(signature=f"{i}")), range(200))
+    assert all(status in (201, 503) for status, _ in replies), {status for status, _ in replies}
+    delete_all(token, [record for status, record in replies if status == 201])
 
 for memory in [None, "256M"]:
     with fresh_server("stalled uploads", memory, masks()) as (token, key):
