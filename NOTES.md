@@ -77,8 +77,8 @@
   for over 10 minutes.
 - While a stored dump has a note that matches a current rule, or a byte that one would change, its
   download, whole or resumed, gets 409 `needs_stripping`. It's still listed, shown and deletable.
-  Setting rules changes no stored dump, so removing the rule frees it. A download that began before
-  the rule was set may finish.
+  Setting rules changes no stored dump, so removing the rule frees it. A download that was already
+  being sent when the rule was set may finish.
 - While an application has a mask rule, each download of a dump under older rules waits until the
   dump has been searched. Stripping it again ends that.
 - Stripping a dump again keeps its id, build, signature, machine, `received_at` and place in lists.

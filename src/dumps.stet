@@ -148,24 +148,33 @@ fn send_file(_: SignedIn<Text>, edit out: http.Stream, request: Request, app: Na
 
   loop {
     (dump, current) = find_with_rules(database.state(), app, id)
-    send_unless_held_back(edit out, request, "{app}-{id}.cdmp", dump, current) catch e {
+    is_sent = send_unless_held_back(
+      edit out,
+      request,
+      "{app}-{id}.cdmp",
+      dump,
+      current,
+      app,
+    ) catch e {
       // A file that's replaced before it's opened is gone, though the dump isn't.
       is_replaced = database.state().dumps.get((app, id))?.file != dump.file
       if is_replaced and out.status() == 0 { continue }
       fail e
     }
 
-    return
+    if is_sent { return }
   }
 }
 
+// Returns false, and sends nothing, if the rules changed while the file was being read.
 fn send_unless_held_back(
   edit out: http.Stream,
   request: Request,
   name: Str,
   dump: Dump,
   current: App,
-) {
+  app: Str,
+) -> Bool {
   claim before attachments.send(_, _, file, _, _, _) {
     file == dump.file
       and needs_stripping(dump, current) returned false
@@ -181,6 +190,8 @@ fn send_unless_held_back(
 
   // The store finds damage only as it sends, which is too late to change the status.
   stored_file.check_whole(dump.file, memory.budget_for(:downloads))
+  if database.state().apps.get(app) != current { return false }
+
   attachments.send(
     request,
     database.upload_folder(),
@@ -189,6 +200,8 @@ fn send_unless_held_back(
     name,
     edit out,
   )
+
+  true
 }
 
 fn delete(caller: SignedIn<Text>, request: Request, app: Name, id: Str) -> Response {

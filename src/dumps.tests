@@ -1,4 +1,5 @@
-import server/scenarios { Reply, becomes_true, count_files_containing }
+import tasks
+import server/scenarios { Reply, becomes_true, count_files_containing, wait }
 import ./scenes { crash, download, send_dump, set_up, stripped_crash, with_server }
 
 with scenarios
@@ -126,5 +127,21 @@ test "each part of a query narrows the list as it says, or else the list is refu
         }
       }
     }
+  })
+}
+
+test "a rule that's set while a download's file is being checked holds the dump back" {
+  with_server(() => {
+    (admin, rig) = set_up()
+    stored = send_dump(rig, crash(".".repeat(6 << 20)))
+    (reply, _) = tasks.all(
+      () => download(admin, stored),
+      () => {
+        wait(10ms)
+        expect admin.put("/apps/editor", `{"rules":[{"owner":"CORE"}]}`).status() == 200
+      },
+    )
+
+    expect reply.status() == 409 and reply.text_at("error") == "needs_stripping"
   })
 }
