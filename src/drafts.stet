@@ -114,6 +114,8 @@ pub fn add_sweeper(edit router: http.Router<Text>) {
 }
 
 fn sweep() {
+  claim never uses files except [io.list_names, io.remove, saved_state.Store]  // It reads no dump.
+
   ended = Drafts.ended()
   if ended.is_empty() { return }
 
