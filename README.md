@@ -56,8 +56,8 @@ dumps, however many have been uploaded.
 
 A dump's record is kept in memory, and counts as 1.3 KB, or up to 13 KB with the longest build,
 signature and names. Records may have five eighths of the limit less 72 MiB, or a third of a limit
-that's under 256M. After that a new dump gets 507, until some are deleted. So 256M holds 7,000 to
-70,000 dumps, and 1G holds six times as many. A data folder that already has more still opens.
+that's under 256M. After that a new dump gets 507, until some are deleted. So 256M holds about
+7,000 to 70,000 dumps, and 1G six times as many. A data folder that already has more still opens.
 
 **A burst needs no more than 256M, since what doesn't fit waits its turn.** A dump's size makes no
 difference. Each request needs the sum of these:
@@ -69,8 +69,9 @@ difference. Each request needs the sum of these:
 | Its masks, which for a move are both applications' | 1.1 KB for each byte of them, so 4 MiB for 200 of 20 bytes, and 21 MiB for 200 of 100 |
 | Its dump's tables | 9 times their size, so 43 MiB for two full ones |
 
-For a burst to run with no waiting, set the limit to three times what its requests need together,
-plus twice the records' memory, plus 256M. For 200 uploads under 200 masks of 20 bytes, that's 3G.
+For a burst to run with no waiting, the limit should be 256M, plus twice the records' memory, three
+times what its masks and tables need, and six times the rest. For 200 uploads under 200 masks of 20
+bytes, that's 3G.
 
 A busy machine always leaves room for other machines and for engineers, so its stalled uploads hold
 up only its own. A request that needs most of what's left, such as a strip of full tables on a full
@@ -301,6 +302,7 @@ The proofs stop there, and these are only tested:
   can't tell what a dump holds. A dump's id may show how many came before it.
 - Which uploads count as repeats, and that the older of two alike dumps answers.
 - Listing, downloading, and a record's build, signature and counts of notes.
+- That a download which meets a new rule before its first byte is held back by it.
 - The largest dump, the largest stripped note and the fullest tables, through the built server. The
   largest dump and the fullest tables are also held back, stripped again and moved, and so is a
   full table under 200 masks. slow/largest_mask.py times the largest dump under masks, and the gate
