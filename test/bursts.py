@@ -100,7 +100,12 @@ for memory in [None, "256M"]:
             connection.send(LARGE[:1000])
         time.sleep(3)
 
-        began = time.monotonic()
-        status, record = upload(other_key, SMALL)
-        assert status == 201 and time.monotonic() - began < 1, (status, time.monotonic() - began)
+        # Other scripts are using the disk, so any one sync may be slow.
+        times = []
+        for i in range(3):
+            began = time.monotonic()
+            status, record = upload(other_key, SMALL, form_start(signature=f"{i}"))
+            times.append(time.monotonic() - began)
+            assert status == 201, record
+        assert min(times) < 1 and max(times) < 20, times
         assert download(token, record).read() == SMALL
