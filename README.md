@@ -50,9 +50,9 @@ In another shell:
     curl --oauth2-bearer $token $api/apps/editor/dumps/$id/file -o tmp/stripped.cdmp
 
 ## Memory
-`STET_MEMORY` sets the server's limit, which is otherwise the container's or the machine's. **Give it
-at least 256M.** Then engineers can log in, set rules, revoke keys, and download, strip and delete
-dumps, however many have been uploaded.
+`STET_MEMORY` sets the server's limit, which is otherwise the container's or the machine's. **Give
+it at least 256M.** Then engineers can log in, set rules, revoke keys, and download, strip and
+delete dumps, however many have been uploaded.
 
 A dump's record is kept in memory, and counts as 1.3 KB, or up to 13 KB with the longest build,
 signature and names. Records may have five eighths of the limit less 72 MiB, or a third of a limit
@@ -89,7 +89,7 @@ of memory and get 500. Its unfinished file is deleted within a minute, like any 
 ## Downloading
 A dump's whole file is checked before its download begins, which takes under a second for each GiB.
 If any of it is damaged, the download gets 503, whether it's whole or resumed. **Damage that happens
-after a download has begun may still cut it off,** as a network fault would. No damaged byte is sent.
+after a download has begun may still cut it off,** as a network fault would. No wrong byte is sent.
 
 **Resuming takes `If-Range`,** with the `ETag` of the first reply. `curl -C -` doesn't send that by
 itself:
@@ -253,9 +253,9 @@ file, and shows that to the port. This much is proved:
   a record or an error for the reply. It isn't proved that those hold nothing that it read.
 - No other code sends a stored file, but for the download route.
 
-**The rule for sharing a pool of memory** is proved to give out no more than is free, to refuse nobody
-who holds none of it if their request fits, and to make anyone else leave some free. The counts that
-it's given are only tested, as is a request that has a pool to itself.
+**The rule for sharing a pool of memory** is proved to give out no more than is free, to refuse
+nobody who holds none of it if their request fits, and to make anyone else leave some free. The
+counts that it's given are only tested, as is a request that has a pool to itself.
 
 **For every route,** it's proved that changed rules get a new version, and that a dump is saved only
 under the current one. A stored dump keeps its build, signature, machine and `received_at`, even
