@@ -128,8 +128,8 @@ pub fn Budget.wait_for(self, pool: Pool, bytes: Size) -> Room {
     and ledger_changed.wait_until(max_wait, () => Rooms.try_take(place, bytes, self))
   if not is_granted { fail busy() }
 
-  // Memory may be fuller than the ledger knows, as with a data folder from under a higher limit. The
-  // runtime still lets a small request run then.
+  // Memory may be fuller than the ledger knows, as with a data folder from under a higher limit.
+  // The runtime still lets a small request run then.
   if bytes > 6 << 20 { refuse_if_short_of(bytes) }
   room
 }
