@@ -209,7 +209,7 @@ nothing.
   other file.
 - It hands a chunk over only if, after the chunk arrived, the application still had the rules that
   stripped it. So a note or a secret that arrives after its rule is set doesn't reach the disk. One
-  that arrived earlier may have, as NOTES.md's rules 2 and 9 allow.
+  that arrived earlier may have, as NOTES.md's rule 2 allows.
 - It records a dump only once the stream has ended cleanly, and only if the application still has
   the rules that stripped it. The record has their version, and the machine that the caller's key
   belongs to. No other code can add a dump.
