@@ -1,12 +1,10 @@
-import tasks
-import server/scenarios { Reply, becomes_true, count_files_containing, wait }
-import ./scenes { crash, download, send_dump, set_up, stripped_crash, with_server }
+import server/scenarios { becomes_true, count_files_containing }
+import ./scenes {
+  crash, download, during, ids_of, ids_under, is_held_back, path_of, send_dump, set_up,
+  stripped_crash, with_server,
+}
 
 with scenarios
-
-fn ids_in(page: Reply) -> List<Text> {
-  List.filled_by(page.int_at("dumps.size"), i => page.text_at("dumps.{i}.id"))
-}
 
 test "dumps are listed by application, build and signature, newest first" {
   with_server(() => {
@@ -27,13 +25,13 @@ test "dumps are listed by application, build and signature, newest first" {
       ("signature={"abort in a/b::c()".percent_encode()}", "0"),
       ("build=2", ""),
     ] {
-      expect ids_in(admin.get("/apps/editor/dumps?{query}"))
+      expect ids_under("editor", admin, "?{query}")
         == expected.bytes.map(digit => ids[Int(digit - '0')])
     }
 
     first = admin.get("/apps/editor/dumps?build=1&limit=2")
-    expect ids_in(first) == [ids[3], ids[1]]
-    expect ids_in(admin.get("/apps/editor/dumps?build=1&from={first.text_at("next")}")) == [ids[0]]
+    expect ids_under("editor", admin, "?build=1&limit=2") == [ids[3], ids[1]]
+    expect ids_under("editor", admin, "?build=1&from={first.text_at("next")}") == [ids[0]]
 
     expect admin.get("/apps/editor/dumps/{other}").status() == 404
     expect admin.get("/apps/shell/dumps").status() == 404
@@ -44,7 +42,7 @@ test "deleting a dump deletes its file, and no other" {
   with_server(() => {
     (admin, rig) = set_up()
     (doomed, spared) = (send_dump(rig, crash("doomed")), send_dump(rig, crash("spared")))
-    path = "/apps/editor/dumps/{doomed.text_at("id")}"
+    path = path_of(doomed)
     expect admin.get(path).body == doomed.body and count_files_containing("doomed") == 1
 
     expect admin.delete(path).status() == 204
@@ -62,7 +60,7 @@ test "a stored note can't be downloaded once a rule names it" {
 
     reply = download(admin, stored)
     expect not reply.contains("registers")
-    expect reply.status() == 409 and reply.text_at("error") == "needs_stripping"
+    expect is_held_back(reply)
   })
 }
 
@@ -75,8 +73,8 @@ test "a dump that's held back is still listed, shown and deletable, and holds ba
     expect download(admin, held).status() == 409
     expect download(admin, other).bytes() == stripped_crash()
 
-    path = "/apps/editor/dumps/{held.text_at("id")}"
-    expect ids_in(admin.get("/apps/editor/dumps")) == [held.text_at("id")]
+    path = path_of(held)
+    expect ids_under("editor", admin) == [held.text_at("id")]
     expect admin.get(path).body == held.body and admin.delete(path).status() == 204
   })
 }
@@ -98,9 +96,9 @@ test "an empty or misspelled filter is refused" {
       expect admin.get("/apps/editor/dumps?{query}").status() == 400
     }
 
-    expect ids_in(admin.get("/apps/editor/dumps?build=a&from=&limit=1")) == [ids[1]]
-    expect ids_in(admin.get("/apps/editor/dumps?build=c")).is_empty()
-    expect ids_in(admin.get("/apps/editor/dumps")) == ids.reversed()
+    expect ids_under("editor", admin, "?build=a&from=&limit=1") == [ids[1]]
+    expect ids_under("editor", admin, "?build=c").is_empty()
+    expect ids_under("editor", admin) == ids.reversed()
   })
 }
 
@@ -117,12 +115,12 @@ test "each part of a query narrows the list as it says, or else the list is refu
     for (name, field) in slips.map(slip => (slip, "")) + filters {
       for value in ["=a", "=", ""] {
         for (before, after) in [("", ""), ("limit=9&", ""), ("", "&from="), ("&", "&")] {
-          reply = admin.get("/apps/editor/dumps?{before}{name}{value}{after}")
+          query = "?{before}{name}{value}{after}"
           if field == "" or value != "=a" {
-            expect reply.status() == 400
+            expect admin.get("/apps/editor/dumps{query}").status() == 400
           } else {
             wanted = records.filter(record => record.text_at(field) == "a")
-            expect ids_in(reply) == wanted.reversed().map(record => record.text_at("id"))
+            expect ids_under("editor", admin, query) == ids_of(wanted.reversed())
           }
         }
       }
@@ -134,14 +132,13 @@ test "a rule that's set while a download's file is being checked holds the dump 
   with_server(() => {
     (admin, rig) = set_up()
     stored = send_dump(rig, crash(".".repeat(6 << 20)))
-    (reply, _) = tasks.all(
+    reply = during(
       () => download(admin, stored),
       () => {
-        wait(10ms)
         expect admin.put("/apps/editor", `{"rules":[{"owner":"CORE"}]}`).status() == 200
       },
     )
 
-    expect reply.status() == 409 and reply.text_at("error") == "needs_stripping"
+    expect is_held_back(reply)
   })
 }

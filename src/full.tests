@@ -1,6 +1,8 @@
 import runtime
 import server/scenarios
-import ./scenes { add_engineer, crash, download, issue_key, log_in, send_dump, set_up, with_server }
+import ./scenes {
+  add_engineer, crash, download, issue_key, log_in, path_of, send_dump, set_up, with_server,
+}
 
 with scenarios
 
@@ -18,6 +20,6 @@ test "with memory past the store's own limit, an engineer can still hold a secre
     expect ann.put("/apps/editor", `{"rules":[{"type":1}]}`).status() == 200
     expect download(ann, stored).status() == 409
     expect ann.delete("/machines/rig-2/keys/{key.text_at("id")}").status() == 204
-    expect ann.delete("/apps/editor/dumps/{stored.text_at("id")}").status() == 204
+    expect ann.delete(path_of(stored)).status() == 204
   })
 }

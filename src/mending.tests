@@ -5,8 +5,8 @@ import tasks
 import server/scenarios { Reply, TestClient, count_files_containing, start, wait }
 import ./samples { dump }
 import ./scenes {
-  Damage, count_dump_files, crash, damage_dump, download, send_dump, set_up, stripped_crash,
-  with_server,
+  Damage, count_dump_files, crash, damage_dump, download, path_of, send_dump, set_up,
+  stripped_crash, with_server,
 }
 
 with scenarios
@@ -37,7 +37,7 @@ test "whatever fails, a mending repeat leaves the damaged file or the good one, 
 
     start([])
     expect count_files_containing("mended") == count_dump_files()
-    expect admin.get("/apps/editor/dumps/{first.text_at("id")}").body == first.body
+    expect admin.get(path_of(first)).body == first.body
     stored = download(admin, first)
     if stored.status() == 503 {
       expect reply.end is not :status(200)
@@ -89,7 +89,7 @@ test "a dump whose last byte is damaged gets 503, until a repeat mends it" {
     damage_dump(stored.text_at("id"), :change_byte(file.size - 1))
     expect download(admin, stored).end is :status(503)
     expect resume(admin, stored, tag).status() == 503
-    expect admin.get("/apps/editor/dumps/{stored.text_at("id")}").body == stored.body
+    expect admin.get(path_of(stored)).body == stored.body
 
     expect send_dump(rig, file).status() == 200
     mended = download(admin, stored)

@@ -6,8 +6,8 @@ import server/scenarios {
 }
 import ./samples { SampleNote, dump, note }
 import ./scenes {
-  add_engineer, count_dump_files, damage_dump, download, ids_under, log_in, move_to, send_dump,
-  set_up, strip_again, with_server,
+  add_engineer, count_dump_files, damage_dump, download, during, ids_under, log_in, move_to,
+  path_of, send_dump, set_up, strip_again, with_server,
 }
 
 with scenarios
@@ -15,7 +15,7 @@ with scenarios
 // With this much padding, a dump takes several reads.
 const long = 6 << 20
 
-fn file_with(secret: Str, padding: Size = 0) -> List<u8> {
+fn dump_with_auxv_and_key(secret: Str, padding: Size = 0) -> List<u8> {
   dump([note("AUXV", 6, "auxv")], ["KEY={secret}\0{".".repeat(padding)}the heap".into_bytes()])
 }
 
@@ -23,7 +23,7 @@ fn file_with(secret: Str, padding: Size = 0) -> List<u8> {
 fn store(padding: Size = 0) -> (TestClient, TestClient, Reply) {
   (admin, rig) = set_up()
   expect admin.put("/apps/viewer", `{"rules":[{"mask":"KEY="}]}`).status() == 200
-  (admin, rig, send_dump(rig, file_with("swordfish", padding)))
+  (admin, rig, send_dump(rig, dump_with_auxv_and_key("swordfish", padding)))
 }
 
 fn record_under(app: Str, admin: TestClient, stored: Reply) -> Reply {
@@ -35,13 +35,13 @@ fn has_moved(admin: TestClient, stored: Reply, padding: Size = 0) -> Bool {
   expect ids_under("editor", admin) + ids_under("viewer", admin) == [stored.text_at("id")]
   expect count_dump_files() == 1 and count_files_containing("the heap") == 1
   if record_under("editor", admin, stored).body == stored.body {
-    expect download(admin, stored).bytes() == file_with("swordfish", padding)
+    expect download(admin, stored).bytes() == dump_with_auxv_and_key("swordfish", padding)
     return false
   }
 
   moved = record_under("viewer", admin, stored)
   expect moved.int_at("bytes_masked") == 9 and count_files_containing("swordfish") == 0
-  expect download(admin, moved).bytes() == file_with("*********", padding)
+  expect download(admin, moved).bytes() == dump_with_auxv_and_key("*********", padding)
   true
 }
 
@@ -96,25 +96,12 @@ test "a secret at the far end of a long dump stops a move, which leaves no half-
   })
 }
 
-// Runs `meanwhile` a little after the move has begun, when a long dump has been partly read.
-fn move_while(engineer: TestClient, stored: Reply, meanwhile: concurrent fn()) -> Reply {
-  (reply, _) = tasks.all(
-    () => move_to("viewer", engineer, stored, strip: true),
-    () => {
-      wait(10ms)
-      meanwhile()
-    },
-  )
-
-  reply
-}
-
 test "SIGTERM lets a move finish, or on a slow disk leaves the dump where it was" {
   with_server(() => {
     (admin, _, stored) = store(long)
     is_slow = each(true, false)
     if is_slow { set_disk_fault(:slow(30s)) }
-    reply = move_while(admin, stored, send_sigterm)
+    reply = during(() => move_to("viewer", admin, stored, strip: true), send_sigterm)
 
     set_disk_fault(:ok)
     start([])
@@ -128,9 +115,12 @@ test "if either application's rules change meanwhile, the dump stays, and no mor
     (admin, _, stored) = store(long)
     app = each("editor", "viewer")
     writes = count_writes_containing("the heap")
-    reply = move_while(admin, stored, () => {
-      expect admin.put("/apps/{app}", `{"rules":[{"mask":"the "}]}`).status() == 200
-    })
+    reply = during(
+      () => move_to("viewer", admin, stored, strip: true),
+      () => {
+        expect admin.put("/apps/{app}", `{"rules":[{"mask":"the "}]}`).status() == 200
+      },
+    )
 
     expect reply.status() == 409 and reply.text_at("error") == "rules_changed"
     expect count_writes_containing("the heap") == writes
@@ -142,10 +132,12 @@ test "if either application's rules change meanwhile, the dump stays, and no mor
 test "an engineer who's removed meanwhile moves nothing" {
   with_server(() => {
     (admin, _, stored) = store(long)
-    ann = add_engineer(admin, "ann").text_at("id")
-    reply = move_while(log_in("ann"), stored, () => {
-      expect admin.delete("/engineers/{ann}").status() == 204
-    })
+    ann_id = add_engineer(admin, "ann").text_at("id")
+    ann = log_in("ann")
+    reply = during(
+      () => move_to("viewer", ann, stored, strip: true),
+      () => { expect admin.delete("/engineers/{ann_id}").status() == 204 },
+    )
 
     wait(1s)
     expect reply.status() == 401 and not has_moved(admin, stored, long)
@@ -173,8 +165,7 @@ fn race(admin: TestClient, stored: Reply, other: concurrent fn() -> Reply) -> (R
 test "a dump that's deleted as it's moved isn't brought back" {
   with_server(() => {
     (admin, _, stored) = store()
-    (move, deletion) =
-      race(admin, stored, () => admin.delete("/apps/editor/dumps/{stored.text_at("id")}"))
+    (move, deletion) = race(admin, stored, () => admin.delete(path_of(stored)))
     if deletion.status() == 204 {
       expect move.status() == 404 and stored_rows("dumps").is_empty() and count_dump_files() == 0
     } else {
@@ -186,9 +177,9 @@ test "a dump that's deleted as it's moved isn't brought back" {
 test "a repeat doesn't stop a move, and is a new dump if it comes too late" {
   with_server(() => {
     (admin, rig, stored) = store()
-    (move, repeat) = race(admin, stored, () => send_dump(rig, file_with("swordfish")))
+    (move, repeat) = race(admin, stored, () => send_dump(rig, dump_with_auxv_and_key("swordfish")))
     if repeat.status() == 201 {
-      expect admin.delete("/apps/editor/dumps/{repeat.text_at("id")}").status() == 204
+      expect admin.delete(path_of(repeat)).status() == 204
       wait(1s)
     } else {
       expect repeat.body == stored.body
@@ -214,7 +205,7 @@ test "a download during a move gets the whole dump, or 404" {
   with_server(() => {
     (admin, _, stored) = store()
     (move, reply) = race(admin, stored, () => download(admin, stored))
-    expect reply.status() == 404 or reply.bytes() == file_with("swordfish")
+    expect reply.status() == 404 or reply.bytes() == dump_with_auxv_and_key("swordfish")
     expect move.status() == 200 and has_moved(admin, stored)
   })
 }

@@ -7,8 +7,8 @@ import server/scenarios {
 }
 import ./samples { dump, note }
 import ./scenes {
-  add_engineer, damage_dump, download, ids_under, issue_key, log_in, move_to, send_dump,
-  strip_again, with_key, with_server,
+  add_engineer, damage_dump, download, ids_of, ids_under, issue_key, log_in, move_to, path_of,
+  send_dump, strip_again, with_key, with_server,
 }
 
 with scenarios
@@ -37,10 +37,6 @@ fn with_dumps(run: fn(Scene)) {
     run(Scene { admin, rig, b, a, c })
   })
 }
-
-fn ids_of(records: [Reply]) -> List<Text> { records.map(record => record.text_at("id")) }
-
-fn path_of(record: Reply) -> Text { "/apps/{record.text_at("app")}/dumps/{record.text_at("id")}" }
 
 fn Scene.has(self, record: Reply) -> Bool {
   @admin.get(path_of(record)).body == record.body

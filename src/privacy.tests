@@ -24,13 +24,13 @@ test "a stranger or another machine can't tell what a dump holds, or what it's f
   })
 }
 
-fn crash_with(environment: Str) -> List<u8> {
+fn crash_with_env(environment: Str) -> List<u8> {
   dump([note("ENV", 1, environment), note("CORE", 1, "registers")], [copy "the stack".bytes])
 }
 
 // The head ends at 152. The notes' offsets are at 60 and 112, and the segment's at 136.
 fn refusals_of(rig: TestClient, environment: Str) -> List<Text> {
-  file = crash_with(environment)
+  file = crash_with_env(environment)
   var damaged = [140, 152, 160, 170, file.size - 1].map(size => copy file[..size])
   for (at, byte) in [(0, 0), (4, 2), (8, 3), (16, 0), (60, 100), (61, 1), (112, 152), (136, 153)] {
     var one = copy file
@@ -52,10 +52,10 @@ test "what a stripped note holds makes no difference to the reply, even when it'
     decoy = "x".repeat(secret.size)
 
     // Even its length leaves no trace in the stored dump's size or hash.
-    first = send_dump(rig, crash_with(secret))
+    first = send_dump(rig, crash_with_env(secret))
     expect first.status() == 201
     for other in [decoy, "", "a longer {secret}"] {
-      expect send_dump(rig, crash_with(other)).body == first.body
+      expect send_dump(rig, crash_with_env(other)).body == first.body
     }
 
     expect refusals_of(rig, secret) == refusals_of(rig, decoy)

@@ -6,15 +6,14 @@ import server/scenarios {
   stored_rows, wait,
 }
 import ./scenes {
-  count_dump_files, crash, download, secret, send_dump, set_up, stripped_crash, with_server,
+  count_dump_files, crash, download, path_of, secret, send_dump, set_up, stripped_crash,
+  with_server,
 }
 
 with scenarios
 
-fn path_of(uploaded: Reply) -> Text { "/apps/editor/dumps/{uploaded.text_at("id")}" }
-
 // Returns whether the dump with this memory is stored. It has one record and one file, or neither.
-fn is_stored(admin: TestClient, uploaded: Reply, memory: Str) -> Bool {
+fn has_record_and_file(admin: TestClient, uploaded: Reply, memory: Str) -> Bool {
   record = admin.get(path_of(uploaded))
   is_listed = admin.get("/apps/editor/dumps").contains(uploaded.text_at("id"))
   expect count_dump_files() == stored_rows("dumps").size
@@ -41,14 +40,14 @@ test "whatever fails, a deleted dump loses its record and its file, or neither" 
     reply = simulate(() => admin.delete(path_of(doomed)))
 
     start([])
-    was_stored = is_stored(admin, doomed, "doomed")
+    was_stored = has_record_and_file(admin, doomed, "doomed")
     if reply.end is :status(204) { expect not was_stored }
 
     expect admin.delete(path_of(doomed)).status() == if was_stored { 204 } else { 404 }
     power_loss()
     start([])
-    expect not is_stored(admin, doomed, "doomed")
-    if spared is some(other) { expect is_stored(admin, other, "spared") }
+    expect not has_record_and_file(admin, doomed, "doomed")
+    if spared is some(other) { expect has_record_and_file(admin, other, "spared") }
   })
 }
 
@@ -64,7 +63,7 @@ test "whatever fails, a repeat keeps the first record and leaves no second file"
     }
 
     start([])
-    expect is_stored(admin, first, "repeated") and stored_rows("dumps").size == 1
+    expect has_record_and_file(admin, first, "repeated") and stored_rows("dumps").size == 1
     expect count_writes_containing(secret) == 0
   })
 }
@@ -84,7 +83,7 @@ test "a deletion or a repeat that has just been answered outlasts a kill or a po
 
     if each(true, false) { kill() } else { power_loss() }
     start([])
-    expect is_stored(admin, first, "answered") == not is_deletion
+    expect has_record_and_file(admin, first, "answered") == not is_deletion
   })
 }
 
@@ -105,7 +104,7 @@ test "a repeat that races with a deletion is deleted with the first, or stored a
 
     expect deleted.status() == 204 and download(admin, first).status() == 404
     expect repeat.status() is 200 | 201
-    expect is_stored(admin, repeat, "raced") == (repeat.status() == 201)
+    expect has_record_and_file(admin, repeat, "raced") == (repeat.status() == 201)
   })
 }
 
@@ -121,11 +120,11 @@ test "whatever fails, a small dump is stored whole or not at all" {
     count = stored_rows("dumps").size
     expect count_dump_files() == count
     expect count_files_containing("fragile") == count and count_writes_containing(secret) == 0
-    if reply.end is :status(201) { expect is_stored(admin, reply, "fragile") }
+    if reply.end is :status(201) { expect has_record_and_file(admin, reply, "fragile") }
 
     retry = send_dump(rig, crash("fragile"))
     expect retry.status() == if count == 1 { 200 } else { 201 }
-    expect is_stored(admin, retry, "fragile")
+    expect has_record_and_file(admin, retry, "fragile")
   })
 }
 

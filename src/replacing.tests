@@ -6,7 +6,8 @@ import server/scenarios {
 }
 import ./samples { dump, note }
 import ./scenes {
-  count_dump_files, damage_dump, download, move_to, send_dump, set_up, strip_again, with_server,
+  count_dump_files, damage_dump, download, during, move_to, path_of, send_dump, set_up, strip_again,
+  with_server,
 }
 
 with scenarios
@@ -26,8 +27,6 @@ fn store_and_set_rule(file: [u8]) -> (TestClient, Reply) {
   expect stored.status() == 201 and admin.put("/apps/editor", auxv_rule).status() == 200
   (admin, stored)
 }
-
-fn path_of(stored: Reply) -> Text { "/apps/editor/dumps/{stored.text_at("id")}" }
 
 // Returns whether the dump is the new one, once it has checked that its one file fits its record.
 fn is_stripped(admin: TestClient, stored: Reply) -> Bool {
@@ -80,27 +79,17 @@ fn long_file() -> List<u8> {
   dump([note(each("AUXV", "LINUX"), 6, "swordfish"), padding, note("CORE", 1, "registers")])
 }
 
-// Strips a long dump, and runs `meanwhile` when it has been partly read.
-fn strip_while(admin: TestClient, stored: Reply, meanwhile: concurrent fn()) -> Reply {
-  (reply, _) = tasks.all(
-    () => strip_again(admin, stored),
-    () => {
-      wait(10ms)
-      meanwhile()
-    },
-  )
-
-  reply
-}
-
 test "if the rules change meanwhile, the dump stays as it was, and no more of it is copied" {
   with_server(() => {
     file = long_file()
     (admin, stored) = store_and_set_rule(file)
     writes = count_writes_containing("registers")
-    reply = strip_while(admin, stored, () => {
-      expect admin.put("/apps/editor", `{"rules":[{"type":1}]}`).status() == 200
-    })
+    reply = during(
+      () => strip_again(admin, stored),
+      () => {
+        expect admin.put("/apps/editor", `{"rules":[{"type":1}]}`).status() == 200
+      },
+    )
 
     expect reply.status() == 409 and reply.text_at("error") == "rules_changed"
     expect count_writes_containing("registers") == writes and count_dump_files() == 1
@@ -113,8 +102,10 @@ test "if the rules change meanwhile, the dump stays as it was, and no more of it
 test "a dump that's deleted while it's read gets 404, and isn't taken for damaged" {
   with_server(() => {
     (admin, stored) = store_and_set_rule(long_file())
-    reply =
-      strip_while(admin, stored, () => { expect admin.delete(path_of(stored)).status() == 204 })
+    reply = during(
+      () => strip_again(admin, stored),
+      () => { expect admin.delete(path_of(stored)).status() == 204 },
+    )
     expect reply.status() == 404 and stored_rows("dumps").is_empty() and count_dump_files() == 0
   })
 }
@@ -126,7 +117,7 @@ test "SIGTERM lets stripping finish, or on a slow disk leaves the dump as it was
     (admin, stored) = store_and_set_rule(file)
     is_slow = each(true, false)
     if is_slow { set_disk_fault(:slow(30s)) }
-    reply = strip_while(admin, stored, send_sigterm)
+    reply = during(() => strip_again(admin, stored), send_sigterm)
 
     set_disk_fault(:ok)
     start([])

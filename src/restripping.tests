@@ -1,40 +1,33 @@
 import codec
 import sha256
-import server/scenarios { Reply, anonymous, count_files_containing, start }
+import server/scenarios { anonymous, count_files_containing, start }
 import ./samples { dump, note }
-import ./scenes { damage_dump, download, send_dump, set_up, strip_again, with_server }
+import ./scenes {
+  damage_dump, download, is_held_back, numbers_in, send_dump, set_up, strip_again, with_server,
+}
 
 with scenarios
 
 const old_rules = `{"rules":[{"owner":"ENV"}]}`
 const new_rules = `{"rules":[{"owner":"ENV"},{"owner":"CORE","type":6}]}`
 
-fn crash_with(auxv: Str) -> List<u8> {
+fn crash_with_auxv(auxv: Str) -> List<u8> {
   dump(
     [note("CORE", 1, "regs"), note("CORE", 6, auxv), note("ENV", 1, "A=b")],
     [copy "stack".bytes],
   )
 }
 
-// Returns a record's version, size, notes kept and notes stripped.
-fn numbers_in(record: Reply) -> List<Int> {
-  ["rules_version", "size", "notes_kept", "notes_stripped"].map(name => record.int_at(name))
-}
-
-fn is_held_back(reply: Reply) -> Bool {
-  reply.status() == 409 and reply.text_at("error") == "needs_stripping"
-}
-
 test "a token that's found in stored dumps is held back, and then stripped" {
   with_server(() => {
     (admin, rig) = set_up()
     e_file = dump([note("CORE", 1, "regs")])
-    d = send_dump(rig, crash_with("auxv-token"))
-    d2 = send_dump(rig, crash_with("auxv-other"))
+    d = send_dump(rig, crash_with_auxv("auxv-token"))
+    d2 = send_dump(rig, crash_with_auxv("auxv-other"))
     e = send_dump(rig, e_file)
     (d_id, d2_id, e_id) = (d.text_at("id"), d2.text_at("id"), e.text_at("id"))
     expect [d, d2, e].all(reply => reply.status() == 201)
-    expect numbers_in(d) == [1, 171, 2, 1] and e.int_at("size") == 80
+    expect numbers_in(d) == [1, 171, 2, 1, 0] and e.int_at("size") == 80
 
     // A rule holds back just the dumps that have its note, and only while it stands.
     listed = admin.get("/apps/editor/dumps")
@@ -61,7 +54,7 @@ test "a token that's found in stored dumps is held back, and then stripped" {
 
     stripped = strip_again(admin, d)
     stripped_file = dump([note("CORE", 1, "regs")], [copy "stack".bytes])
-    expect stripped.status() == 200 and numbers_in(stripped) == [4, 109, 1, 2]
+    expect stripped.status() == 200 and numbers_in(stripped) == [4, 109, 1, 2, 0]
     for name in ["id", "build", "signature", "machine", "received_at"] {
       expect stripped.text_at(name) == d.text_at(name)
     }
@@ -82,7 +75,7 @@ test "a token that's found in stored dumps is held back, and then stripped" {
     page = admin.get("/apps/editor/dumps")
     expect List.filled_by(page.int_at("dumps.size"), i => page.text_at("dumps.{i}.id"))
       == [e_id, d2_id, d_id]
-    repeat = send_dump(rig, crash_with("auxv-other"))
+    repeat = send_dump(rig, crash_with_auxv("auxv-other"))
     expect repeat.status() == 200 and repeat.body == stripped.body
 
     // A damaged file can't be stripped, and a repeat mends it.
@@ -96,7 +89,7 @@ test "a token that's found in stored dumps is held back, and then stripped" {
 
     expect admin.delete("/apps/editor/dumps/{d_id}").status() == 204
     expect download(admin, d2).bytes() == stripped_file
-    last = send_dump(rig, crash_with("auxv-token"))
+    last = send_dump(rig, crash_with_auxv("auxv-token"))
     expect last.status() == 200 and last.text_at("id") == d2_id
   })
 }

@@ -2,8 +2,10 @@
 import io
 import json
 import multipart
+import tasks
 import server/scenarios {
-  Reply, TestClient, anonymous, as_user, read_file_bytes, remove_file, stored_rows, write_file,
+  Reply, TestClient, anonymous, as_user, read_file_bytes, remove_file, stored_rows, wait,
+  write_file,
 }
 import ./main
 import ./samples { dump, note }
@@ -88,21 +90,48 @@ pub fn raw_upload(machine: TestClient, file: [u8], last_field: Str = "") -> List
   concat([head, "content-length: {body.size}\r\n\r\n", body])
 }
 
-pub fn download(engineer: TestClient, uploaded: Reply) -> Reply {
-  engineer.get("/apps/{uploaded.text_at("app")}/dumps/{uploaded.text_at("id")}/file")
+pub fn path_of(record: Reply) -> Text {
+  "/apps/{record.text_at("app")}/dumps/{record.text_at("id")}"
 }
 
-pub fn strip_again(engineer: TestClient, uploaded: Reply) -> Reply {
-  engineer.post("/apps/{uploaded.text_at("app")}/dumps/{uploaded.text_at("id")}/strip", "")
+// Returns a record's version, size, notes kept, notes stripped and bytes masked.
+pub fn numbers_in(record: Reply) -> List<Int> {
+  ["rules_version", "size", "notes_kept", "notes_stripped", "bytes_masked"].map(
+    name => record.int_at(name)
+  )
+}
+
+pub fn download(engineer: TestClient, record: Reply) -> Reply {
+  engineer.get("{path_of(record)}/file")
+}
+
+pub fn is_held_back(reply: Reply) -> Bool {
+  reply.status() == 409 and reply.text_at("error") == "needs_stripping"
+}
+
+pub fn strip_again(engineer: TestClient, record: Reply) -> Reply {
+  engineer.post("{path_of(record)}/strip", "")
 }
 
 pub fn move_to(app: Str, engineer: TestClient, record: Reply, strip: Bool = false) -> Reply {
   body = json.object().put("to", app)
   engineer.post(
-    "/apps/{record.text_at("app")}/dumps/{record.text_at("id")}/move",
+    "{path_of(record)}/move",
     (if strip { body.put("strip", true) } else { body }).finish(),
   )
 }
+
+// Runs `meanwhile` a little after the request has begun, when a long dump has been partly read.
+pub fn during(request: concurrent fn() -> Reply, meanwhile: concurrent fn()) -> Reply {
+  (reply, _) = tasks.all(request, () => {
+    wait(10ms)
+    meanwhile()
+  })
+
+  reply
+}
+
+pub fn ids_of(records: [Reply]) -> List<Text> { records.map(record => record.text_at("id")) }
 
 pub fn ids_under(app: Str, engineer: TestClient, query: Str = "") -> List<Text> {
   page = engineer.get("/apps/{app}/dumps{query}")

@@ -6,8 +6,8 @@ import server/scenarios {
 }
 import ./samples { dump, note }
 import ./scenes {
-  damage_dump, download, issue_key, log_in, raw_upload, send_dump, strip_again, with_key,
-  with_server,
+  damage_dump, download, is_held_back, issue_key, log_in, numbers_in, raw_upload, send_dump,
+  strip_again, with_key, with_server,
 }
 
 with scenarios
@@ -46,13 +46,6 @@ fn stored_b() -> List<u8> { dump_b("TOKEN=*********\0token=c\0TOKEN=\0TOKEN=***"
 
 fn dump_c(letter: Str) -> List<u8> {
   dump([], ["TOKEN={letter.repeat(3_145_728)}\0end".into_bytes()])
-}
-
-// Returns a record's version, size, notes kept, notes stripped and bytes masked.
-fn numbers_in(record: Reply) -> List<Int> {
-  ["rules_version", "size", "notes_kept", "notes_stripped", "bytes_masked"].map(
-    name => record.int_at(name)
-  )
 }
 
 fn downloads_as(admin: TestClient, record: Reply, file: [u8]) -> Bool {
@@ -117,10 +110,6 @@ test "a mask that's too short or long, or has a star, a NUL or an owner, is refu
 }
 
 const more_rules = `{"owner":"ENV"},{"mask":"TOKEN="},{"mask":"PW="}`
-
-fn is_held_back(reply: Reply) -> Bool {
-  reply.status() == 409 and reply.text_at("error") == "needs_stripping"
-}
 
 test "a mask holds back just the dumps that it would change, and only while it stands" {
   with_server(() => {

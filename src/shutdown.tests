@@ -13,7 +13,7 @@ fn memory() -> Text { "stack ".repeat(40_000) }
 
 // Returns whether the dump is stored, once it has checked that no part of it is there without the
 // rest.
-fn is_stored(admin: TestClient, reply: Reply) -> Bool {
+fn has_whole_dump(admin: TestClient, reply: Reply) -> Bool {
   listed = admin.get("/apps/editor/dumps")
   count = listed.int_at("dumps.size")
   expect count <= 1 and count_files_containing("registers") == count and count_dump_files() == count
@@ -45,7 +45,7 @@ test "SIGTERM lets an upload that's nearly done finish" {
   with_server(() => {
     (admin, rig) = set_up()
     reply = interrupt_upload(rig, 4s, send_sigterm)
-    expect reply.status() == 201 and is_stored(admin, reply)
+    expect reply.status() == 201 and has_whole_dump(admin, reply)
   })
 }
 
@@ -59,8 +59,8 @@ test "an upload that's cut off leaves nothing, and can be sent again" {
       else => power_loss()
     })
 
-    expect not is_stored(admin, reply)
-    expect is_stored(admin, send_dump(rig, crash(memory())))
+    expect not has_whole_dump(admin, reply)
+    expect has_whole_dump(admin, send_dump(rig, crash(memory())))
   })
 }
 
@@ -68,7 +68,7 @@ test "a reporter that hangs up leaves nothing" {
   with_server(() => {
     (admin, rig) = set_up()
     reply = send_dump(rig.with_slow_body(40s).with_timeout(30s), crash(memory()))
-    expect count_writes_containing("registers") > 0 and not is_stored(admin, reply)
+    expect count_writes_containing("registers") > 0 and not has_whole_dump(admin, reply)
   })
 }
 
@@ -81,12 +81,12 @@ test "whatever fails, a dump is stored whole or not at all, and a retry stores i
 
     // If the request itself was stopped, or can't tell if it saved, its file stays until a start.
     start([])
-    was_stored = is_stored(admin, reply)
+    was_stored = has_whole_dump(admin, reply)
 
     retry = send_dump(rig, crash(memory()))
     expect retry.status() == if was_stored { 200 } else { 201 }
     power_loss()
     start([])
-    expect is_stored(admin, retry)
+    expect has_whole_dump(admin, retry)
   })
 }
