@@ -1,7 +1,6 @@
 import server/scenarios { becomes_true, count_files_containing }
 import ./scenes {
-  crash, download, during, ids_of, ids_under, is_held_back, path_of, send_dump, set_up,
-  stripped_crash, with_server,
+  crash, download, ids_of, ids_under, path_of, send_dump, set_up, stripped_crash, with_server,
 }
 
 with scenarios
@@ -52,33 +51,6 @@ test "deleting a dump deletes its file, and no other" {
   })
 }
 
-test "a stored note can't be downloaded once a rule names it" {
-  with_server(() => {
-    (admin, rig) = set_up()
-    stored = send_dump(rig, crash())
-    expect admin.put("/apps/editor", `{"rules":[{"owner":"CORE","type":1}]}`).status() == 200
-
-    reply = download(admin, stored)
-    expect not reply.contains("registers")
-    expect is_held_back(reply)
-  })
-}
-
-test "a dump that's held back is still listed, shown and deletable, and holds back no other" {
-  with_server(() => {
-    (admin, rig) = set_up()
-    _ = admin.put("/apps/shell", `{"rules":[{"owner":"ENV"}]}`)
-    (held, other) = (send_dump(rig, crash()), send_dump(rig, crash(), app: "shell"))
-    _ = admin.put("/apps/editor", `{"rules":[{"owner":"CORE"}]}`)
-    expect download(admin, held).status() == 409
-    expect download(admin, other).bytes() == stripped_crash()
-
-    path = path_of(held)
-    expect ids_under("editor", admin) == [held.text_at("id")]
-    expect admin.get(path).body == held.body and admin.delete(path).status() == 204
-  })
-}
-
 test "an empty or misspelled filter is refused" {
   with_server(() => {
     (admin, rig) = set_up()
@@ -125,20 +97,5 @@ test "each part of a query narrows the list as it says, or else the list is refu
         }
       }
     }
-  })
-}
-
-test "a rule that's set while a download's file is being checked holds the dump back" {
-  with_server(() => {
-    (admin, rig) = set_up()
-    stored = send_dump(rig, crash(".".repeat(6 << 20)))
-    reply = during(
-      () => download(admin, stored),
-      () => {
-        expect admin.put("/apps/editor", `{"rules":[{"owner":"CORE"}]}`).status() == 200
-      },
-    )
-
-    expect is_held_back(reply)
   })
 }

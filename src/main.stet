@@ -67,7 +67,10 @@ claim never uses stored_file.Reader.new except [
 ]
 
 // Each application's quota. The library's default would be less than one large dump.
-const quota = attachments.Options { max_bytes_per_owner: 1 << 40, max_files_per_owner: 1_000_000 }
+pub const quota = attachments.Options {
+  max_bytes_per_owner: 1 << 40,
+  max_files_per_owner: 1_000_000,
+}
 
 fn add_routes(edit router: http.Router<Text>) {
   claim before http.Router.adds(_, route, _) {
@@ -97,7 +100,7 @@ fn main() {
 }
 
 // Tests pass a quota or a memory limit that they can fill.
-fn serve(files: attachments.Options, memory_limit: Size) {
+pub fn serve(files: attachments.Options, memory_limit: Size) {
   system.private_file_modes()  // Dumps hold programs' memory, which other users mustn't read.
   host = settings.host("HOST") else "127.0.0.1"
   port = settings.port("PORT") else 8080

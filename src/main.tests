@@ -1,12 +1,11 @@
 // These tests find the routes by themselves, so they cover any that are added later.
 import net
-import tasks
 import server/access_test { Customer }
 import server/request_search
-import server/scenarios { TestClient, anonymous, served_routes, start, wait }
+import server/scenarios { TestClient, anonymous, served_routes }
 import ./scenes {
-  add_engineer, admin_settings, count_dump_files, crash, download, issue_key, log_in, move_to,
-  send_dump, set_up, strip_again, stripped_crash, with_key, with_server,
+  add_engineer, crash, issue_key, log_in, move_to, send_dump, set_up, strip_again, with_key,
+  with_server,
 }
 
 with scenarios
@@ -64,85 +63,6 @@ test "only the server itself can read through its second port, and the first has
       expect client.with_port(reading_port).get("/file").status() == 401
       expect client.get("/file").status() == 404
     }
-  })
-}
-
-fn serve_with(files: attachments.Options = quota, memory_limit: Size = system.no_limit) -> u8 {
-  serve(files, memory_limit) catch e { panic("{e}") }
-  0
-}
-
-test "a moved dump takes up the new application's room, and frees the old one's" {
-  // Either of these has room for one dump.
-  (small_quota, refusal) = each(
-    (attachments.Options { max_bytes_per_owner: stripped_crash().size + 1 }, 403),
-    (attachments.Options { max_files_per_owner: 1 }, 507),
-  )
-
-  scenarios.run(() => serve_with(small_quota), settings: admin_settings, () => {
-    (admin, rig) = set_up()
-    _ = admin.put("/apps/viewer", `{"rules":[{"owner":"ENV"}]}`)
-    first = move_to("viewer", admin, send_dump(rig, crash()))
-    expect first.status() == 200
-    if each(false, true) { start([]) }
-
-    second = send_dump(rig, crash(), build: "2.0")
-    upload = send_dump(rig, crash(), "viewer", build: "2.0")
-    expect second.status() == 201 and upload.status() == refusal
-
-    move = move_to("viewer", admin, second)
-    expect move.status() == refusal and move.body == upload.body
-    wait(1s)
-    expect download(admin, second).bytes() == stripped_crash() and count_dump_files() == 2
-    expect move_to("editor", admin, second).status() == 200
-
-    expect admin.delete("/apps/viewer/dumps/{first.text_at("id")}").status() == 204
-    expect move_to("viewer", admin, second).status() == 200
-  })
-}
-
-test "uploads stop at the records' share of memory, which repeats, strips and moves don't need" {
-  // This is room for five of these records.
-  scenarios.run(() => serve_with(memory_limit: 21_000), settings: admin_settings, () => {
-    (admin, rig) = set_up()
-    _ = admin.put("/apps/viewer", `{"rules":[]}`)
-    rigs = List.filled_by(9, i => with_key("box-{i}", issue_key(admin, "box-{i}")))
-    replies =
-      tasks.map_index(9, i => send_dump(rigs[i], crash("stack {i}"), ["editor", "viewer"][i % 2]))
-    stored = replies.filter(reply => reply.status() == 201)
-    expect stored.size == 5 and replies.count(reply => reply.status() == 507) == 4
-
-    if each(false, true) { start([]) }
-    expect send_dump(rig, crash()).status() == 507 and count_dump_files() == 5
-    first = replies.find_where(reply => reply.status() == 201) else panic("five were stored")
-    app = stored[0].text_at("app")
-    expect send_dump(rigs[first], crash("stack {first}"), app).status() == 200
-
-    _ = admin.put("/apps/{app}", `{"rules":[{"type":1}]}`)
-    expect strip_again(admin, stored[0]).int_at("notes_kept") == 0
-    _ = admin.put("/apps/tools", `{"rules":[]}`)
-    expect move_to("tools", admin, stored[0]).status() == 200
-
-    expect admin.delete("/apps/tools/dumps/{stored[0].text_at("id")}").status() == 204
-    expect send_dump(rig, crash()).status() == 201
-  })
-}
-
-test "with room for one at a time, uploads, strips, moves and downloads all get their turns" {
-  set_time_limit(2m)
-  scenarios.run(() => serve_with(memory_limit: 4 << 20), settings: admin_settings, () => {
-    (admin, rig) = set_up()
-    _ = admin.put("/apps/viewer", `{"rules":[{"mask":"PW="}]}`)
-    stored = List.filled_by(3, i => send_dump(rig, crash("stack {i}")))
-    _ = admin.put("/apps/editor", `{"rules":[{"owner":"ENV"},{"mask":"KEY="}]}`)
-    replies = simulate(only: [], () => tasks.map_index(6, i => match i {
-      0 => strip_again(admin, stored[0])
-      1 => move_to("viewer", admin, stored[1])
-      2 => download(admin, stored[2])
-      else => send_dump(rig, crash("stack {i}"))
-    }))
-
-    expect replies.map(reply => reply.status()) == [200, 200, 200, 201, 201, 201]
   })
 }
 

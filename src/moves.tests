@@ -2,13 +2,15 @@
 import codec
 import sha256
 import tasks
+import server/attachments
 import server/scenarios {
   Reply, TestClient, count_files_containing, count_writes_containing, start, wait,
 }
 import ./samples { dump, note }
 import ./scenes {
-  add_engineer, damage_dump, download, ids_of, ids_under, issue_key, log_in, move_to, path_of,
-  send_dump, strip_again, with_key, with_server,
+  add_engineer, count_dump_files, crash, damage_dump, download, ids_of, ids_under, issue_key,
+  log_in, move_to, path_of, send_dump, set_up, strip_again, stripped_crash, with_key, with_server,
+  with_small_server,
 }
 
 with scenarios
@@ -256,5 +258,34 @@ test "a dump that's held back moves unchanged once its rule is removed" {
     _ = admin.put("/apps/ed", `{"rules":[]}`)
     moved = move_to("tools", admin, stored)
     expect moved.status() == 200 and download(admin, moved).bytes() == small_dump()
+  })
+}
+
+test "a moved dump takes up the new application's room, and frees the old one's" {
+  // Either of these has room for one dump.
+  (small_quota, refusal) = each(
+    (attachments.Options { max_bytes_per_owner: stripped_crash().size + 1 }, 403),
+    (attachments.Options { max_files_per_owner: 1 }, 507),
+  )
+
+  with_small_server(small_quota, () => {
+    (admin, rig) = set_up()
+    _ = admin.put("/apps/viewer", `{"rules":[{"owner":"ENV"}]}`)
+    first = move_to("viewer", admin, send_dump(rig, crash()))
+    expect first.status() == 200
+    if each(false, true) { start([]) }
+
+    second = send_dump(rig, crash(), build: "2.0")
+    upload = send_dump(rig, crash(), "viewer", build: "2.0")
+    expect second.status() == 201 and upload.status() == refusal
+
+    move = move_to("viewer", admin, second)
+    expect move.status() == refusal and move.body == upload.body
+    wait(1s)
+    expect download(admin, second).bytes() == stripped_crash() and count_dump_files() == 2
+    expect move_to("editor", admin, second).status() == 200
+
+    expect admin.delete("/apps/viewer/dumps/{first.text_at("id")}").status() == 204
+    expect move_to("viewer", admin, second).status() == 200
   })
 }

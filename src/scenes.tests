@@ -2,7 +2,9 @@
 import io
 import json
 import multipart
+import system
 import tasks
+import server/attachments
 import server/scenarios {
   Reply, TestClient, anonymous, as_user, read_file_bytes, remove_file, stored_rows, wait,
   write_file,
@@ -10,9 +12,23 @@ import server/scenarios {
 import ./main
 import ./samples { dump, note }
 
-pub const admin_settings: [Str] = ["ADMIN_NAME=admin", "ADMIN_PASSWORD=admin password"]
+const admin_settings: [Str] = ["ADMIN_NAME=admin", "ADMIN_PASSWORD=admin password"]
 
 pub fn with_server(scene: fn()) { scenarios.run(main.main, settings: admin_settings, scene) }
+
+// Starts the server with a quota or a memory limit that a test can fill.
+pub fn with_small_server(
+  quota: attachments.Options = main.quota,
+  memory_limit: Size = system.no_limit,
+  scene: fn(),
+) {
+  scenarios.run(() => serve(quota, memory_limit), settings: admin_settings, scene)
+}
+
+fn serve(quota: attachments.Options, memory_limit: Size) -> u8 {
+  main.serve(quota, memory_limit) catch e { panic("{e}") }
+  0
+}
 
 pub fn log_in(name: Str) -> TestClient {
   as_user(name)
