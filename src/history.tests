@@ -182,7 +182,7 @@ fn Model.move(edit self, index: Size, may_strip: Bool) {
   consent = if may_strip { `,"strip":true` } else { "" }
   reply = @admin.post("{stored.path()}/move", "\{\"to\":\"{app_names[to]}\"{consent}\}")
   if now != stored.now and not may_strip {
-    // If it's damaged too, the ticket allows either refusal.
+    // If it's damaged too, the refusal is for whichever the move meets first.
     if stored.is_damaged and reply.status() == 503 { return }
     expect reply.status() == 409 and reply.text_at("error") == "would_strip"
     return

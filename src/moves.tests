@@ -1,4 +1,4 @@
-// The ticket's cases for moving a dump, through the whole server.
+// Moving a dump, through the whole server. move_faults.tests has the crashes and the races.
 import codec
 import sha256
 import tasks
@@ -156,7 +156,7 @@ test "of two engineers who move a dump at once, one gets 200 and the other 404" 
   })
 }
 
-// The ticket's cases end here. In these, the two applications' rules differ.
+// In these, the two applications' rules differ.
 
 test "a dump loses what the new application's rules name, though both are at the same version" {
   with_dumps(it => {

@@ -35,8 +35,11 @@ test "it finds what trying every prefix at every place does" (
 }
 
 test "the most and the longest prefixes fit" {
-  prefixes = List.filled_by(200, i => List.filled(100, u8(i + 1)))
-  expect ends_in(prefixes.join([]), prefixes) == List.filled_by(200, i => 100 * (i + 1))
+  // A move has 200 from each application. No two of these share more than their first byte.
+  ours = List.filled_by(200, i => List.filled(100, u8(i + 1)))
+  theirs = List.filled_by(200, i => [u8(i + 1)] + List.filled(99, u8(255)))
+  prefixes = ours + theirs
+  expect ends_in(prefixes.join([]), prefixes) == List.filled_by(400, i => 100 * (i + 1))
 }
 
 test "a block is passed only if no prefix ends in it, wherever the longest one lies" {

@@ -43,7 +43,7 @@ pub fn dump(
   file + body
 }
 
-// The ticket's rule for masking one segment, the slow way.
+// README.md's rule for masking one segment, the slow way.
 pub fn masked(segment: [u8], prefixes: [Text]) -> List<u8> {
   var stored = copy segment
   for prefix in prefixes {

@@ -1,4 +1,4 @@
-// The ticket's cases for mask rules, through the whole server.
+// Mask rules, through the whole server. mask_faults.tests has the crashes and the races.
 import codec
 import sha256
 import server/scenarios {

@@ -79,7 +79,7 @@ test "whatever fails, a dump is stored whole or not at all, and a retry stores i
     (admin, rig) = set_up()
     reply = simulate(() => send_dump(rig, crash(memory())))
 
-    // If the request itself was stopped, or can't tell if it saved, its file stays until a start.
+    // drafts.tests checks what's left if the server keeps running.
     start([])
     was_stored = has_whole_dump(admin, reply)
 

@@ -34,7 +34,7 @@ def at_once(call, items):
 
 
 def upload_all(key, file, count):
-    """The ticket allows 503 too, but here every one can have its turn."""
+    """A longer line could get 503, but these are few enough that each has its turn."""
     replies = at_once(lambda i: upload(key, file, form_start(signature=f"{i}")), range(count))
     statuses = collections.Counter(status for status, _ in replies)
     assert statuses == {201: count}, statuses
