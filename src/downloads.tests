@@ -4,8 +4,8 @@ import sha256
 import server/scenarios { Reply, TestClient }
 import ./samples { dump }
 import ./scenes {
-  crash, damage_dump, download, during, ids_under, is_held_back, path_of, send_dump, set_up,
-  stripped_crash, with_server,
+  crash, damage_dump, download, during, ids_under, is_held_back, path_of, plain_crash, send_dump,
+  set_up, set_up_plain_crash, stripped_crash, with_server,
 }
 
 with scenarios
@@ -111,5 +111,27 @@ test "wherever a dump of any size is damaged, no download of it begins" (
 
     expect download(admin, stored).end is :status(503)
     expect resume(admin, stored, tag).end is :status(503)
+  })
+}
+
+test "a range is ignored unless it comes with the dump's tag" {
+  with_server(() => {
+    (admin, _, stored) = set_up_plain_crash()
+    ranged = admin.with_header("range", "bytes=100-")
+    whole = download(ranged, stored)
+    expect whole.status() == 200 and whole.bytes() == plain_crash()
+
+    rest = download(ranged.with_header("if-range", whole.header("etag")), stored)
+    expect rest.status() == 206 and rest.bytes() == plain_crash()[100..]
+  })
+}
+
+test "a HEAD is held back as a download is" {
+  with_server(() => {
+    (admin, _, stored) = set_up_plain_crash()
+    for (rules, status) in [("", 200), (`{"owner":"ENV"}`, 409), ("", 200)] {
+      _ = admin.put("/apps/editor", "\{\"rules\":[{rules}]\}")
+      expect admin.call("HEAD", "{path_of(stored)}/file", "").status() == status
+    }
   })
 }

@@ -1,6 +1,7 @@
 import server/scenarios { becomes_true, count_files_containing }
 import ./scenes {
-  crash, download, ids_of, ids_under, path_of, send_dump, set_up, stripped_crash, with_server,
+  crash, download, ids_of, ids_under, path_of, send_dump, set_up, set_up_plain_crash,
+  stripped_crash, with_server,
 }
 
 with scenarios
@@ -97,5 +98,24 @@ test "each part of a query narrows the list as it says, or else the list is refu
         }
       }
     }
+  })
+}
+
+test "a filter that's given twice or is too long is refused, as is a limit that's out of range" {
+  with_server(() => {
+    (admin, _, stored) = set_up_plain_crash()
+    for (query, field) in [
+      (Text("build=1&build=2"), "build"),
+      ("build=1&build=1", "build"),
+      ("build={"b".repeat(1_001)}", "build"),
+      ("limit=0", "limit"),
+      ("limit=201", "limit"),
+    ] {
+      reply = admin.get("/apps/editor/dumps?{query}")
+      expect reply.status() == 400 and reply.text_at("field") == field
+    }
+
+    expect ids_under("editor", admin, "?build={"b".repeat(1_000)}").is_empty()
+    expect ids_under("editor", admin, "?limit=200") == ids_of([stored])
   })
 }

@@ -2,8 +2,8 @@
 import tasks
 import server/scenarios { count_files_containing, start, wait }
 import ./scenes {
-  Damage, count_dump_files, crash, damage_dump, download, path_of, send_dump, set_up,
-  stripped_crash, with_server,
+  Damage, count_dump_files, crash, damage_dump, download, path_of, plain_crash, send_dump, set_up,
+  set_up_plain_crash, strip_again, stripped_crash, with_server,
 }
 
 with scenarios
@@ -69,5 +69,27 @@ test "a download that meets a repeat gives the whole dump" {
     )
 
     expect repeat.status() == 200
+  })
+}
+
+test "the younger of two alike dumps is mended only once the older is deleted" {
+  with_server(() => {
+    (admin, rig, first) = set_up_plain_crash()
+    file = plain_crash("A=2")
+    second = send_dump(rig, file, build: "1")
+    _ = admin.put("/apps/editor", `{"rules":[{"owner":"ENV"}]}`)
+    (older, younger) = (strip_again(admin, first), strip_again(admin, second))
+    expect older.int_at("size") == 117 and older.text_at("sha256") == younger.text_at("sha256")
+
+    damage_dump(younger.text_at("id"), :change_byte(110))
+    repeat = send_dump(rig, file, build: "1")
+    expect repeat.status() == 200 and repeat.body == older.body
+    kept = download(admin, older)
+    expect kept.status() == 200 and download(admin, younger).status() == 503
+
+    expect admin.delete(path_of(older)).status() == 204
+    mended = send_dump(rig, file, build: "1")
+    expect mended.status() == 200 and mended.body == younger.body
+    expect download(admin, younger).bytes() == kept.bytes()
   })
 }

@@ -9,8 +9,8 @@ import server/scenarios {
 import ./samples { dump, note }
 import ./scenes {
   add_engineer, count_dump_files, crash, damage_dump, download, ids_of, ids_under, issue_key,
-  log_in, move_to, path_of, send_dump, set_up, strip_again, stripped_crash, with_key, with_server,
-  with_small_server,
+  log_in, move_to, path_of, send_dump, set_up, set_up_plain_crash, strip_again, stripped_crash,
+  with_key, with_server, with_small_server,
 }
 
 with scenarios
@@ -287,5 +287,18 @@ test "a moved dump takes up the new application's room, and frees the old one's"
 
     expect admin.delete("/apps/viewer/dumps/{first.text_at("id")}").status() == 204
     expect move_to("viewer", admin, second).status() == 200
+  })
+}
+
+test "case counts in a move's body, both in its names and in the application's" {
+  with_server(() => {
+    (admin, _, stored) = set_up_plain_crash()
+    misspelled = admin.post("{path_of(stored)}/move", `{"to": "viewer", "Strip": true}`)
+    expect misspelled.status() == 400 and misspelled.text_at("error") == "unknown_name"
+    expect misspelled.text_at("field") == "Strip"
+
+    unknown = move_to("VIEWER", admin, stored)
+    expect unknown.status() == 404 and unknown.text_at("error") == "unknown_app"
+    expect admin.get(path_of(stored)).body == stored.body
   })
 }

@@ -71,6 +71,22 @@ pub fn stripped_crash(memory: Str = "the stack") -> List<u8> {
   dump([note("CORE", 1, "registers")], [copy memory.bytes])
 }
 
+// A dump of 172 bytes, if its environment has 3.
+pub fn plain_crash(environment: Str = "A=1") -> List<u8> {
+  dump([note("CORE", 1, "regs"), note("ENV", 2, environment)], [copy "CI_TOKEN=abc\0".bytes])
+}
+
+// Adds "editor" and "viewer" with no rules, and stores that dump under the first, as build 1.
+// Returns an engineer, the machine and the dump's record.
+pub fn set_up_plain_crash() -> (TestClient, TestClient, Reply) {
+  admin = log_in("admin")
+  for app in ["editor", "viewer"] { _ = admin.put("/apps/{app}", `{"rules":[]}`) }
+  rig = with_key("rig-1", issue_key(admin, "rig-1"))
+  stored = send_dump(rig, plain_crash(), build: "1")
+  expect stored.status() == 201 and stored.int_at("size") == 172
+  (admin, rig, stored)
+}
+
 pub fn send_form(machine: TestClient, app: Str, parts: [multipart.Part]) -> Reply {
   form = multipart.encode(parts) catch e { panic("the test has a bad form: {e}") }
   machine.with_header("content-type", form.content_type)

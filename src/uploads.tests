@@ -5,8 +5,8 @@ import tasks
 import server/scenarios { count_files_containing, count_writes_containing, stored_rows, wait }
 import ./samples { dump, note }
 import ./scenes {
-  crash, download, issue_key, secret, send_dump, send_form, set_up, stripped_crash, with_key,
-  with_server,
+  crash, download, issue_key, plain_crash, secret, send_dump, send_form, set_up, set_up_plain_crash,
+  stripped_crash, with_key, with_server,
 }
 
 with scenarios
@@ -130,5 +130,15 @@ test "the same bytes from another machine, build or crash are another report" {
     expect send_dump(rig, crash(), build: "2.0").status() == 201
     expect send_dump(rig, crash(), signature: "SIGBUS").status() == 201
     expect send_dump(with_key("rig-2", issue_key(admin, "rig-2")), crash()).status() == 201
+  })
+}
+
+test "a signature's limit is in bytes" {
+  with_server(() => {
+    (_, rig, _) = set_up_plain_crash()
+    longest = "é".repeat(500)
+    expect send_dump(rig, plain_crash(), signature: longest).status() == 201
+    refusal = send_dump(rig, plain_crash(), signature: "{longest}s")
+    expect refusal.status() == 400 and refusal.text_at("field") == "signature"
   })
 }
