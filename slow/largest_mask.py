@@ -15,16 +15,15 @@ import time
 
 sys.path.insert(0, str(pathlib.Path(__file__).parent.parent / "test"))
 from dump_format import head, head_size
-from harness import FORM_END, FORM_START, begin_upload, download, end_upload, is_held_back
+from harness import begin_upload, download, end_upload, is_held_back
 from harness import move_to_viewer, path_of, send, server, set_up, strip_again
-
-size = (4 << 30) - len(FORM_START) - len(FORM_END)
+from largest import LARGEST
 
 
 def chunks(masks, first_secret, last_secret):
     near_misses = "".join(mask[:-1] for mask in random.Random(1).choices(masks, k=60_000)).encode()
     start, end = masks[0].encode() + first_secret + b"\0", masks[-1].encode() + last_secret
-    memory_size = size - head_size(0, 1)
+    memory_size = LARGEST - head_size(0, 1)
     yield head([], [(0x1000, head_size(0, 1), memory_size)]) + start
     filler_size = memory_size - len(start) - len(end)
     for at in range(0, filler_size, len(near_misses)):
@@ -57,7 +56,7 @@ def try_masks(count, pool):
     rules = [{"mask": mask} for mask in masks]
     token, key = set_up(rules[:-1] + [{"mask": "ghp_"}])
     with within_a_minute("the upload"):
-        connection = begin_upload(key, size)
+        connection = begin_upload(key, LARGEST)
         for chunk in chunks(masks, b"abc", b"xy"):
             connection.send(chunk)
         status, record = end_upload(connection)

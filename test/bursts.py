@@ -8,11 +8,10 @@ import os
 import shutil
 import time
 
-from dump_format import dump
+from dump_format import FULL, dump
 from harness import PART, begin_upload, download, form_start, is_on_disk, issue_key, masks
 from harness import path_of, request, send, server, set_up, upload, wait_until
 
-FULL = 65_536
 SECRET = b"TOKEN=hunter2"
 LARGE = dump([], [(4096, SECRET.ljust(16 << 20, b"\0"))])
 SMALL = dump([], [(4096, SECRET)])

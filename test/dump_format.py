@@ -2,6 +2,8 @@
 import struct
 import sys
 
+FULL = 65_536  # The most entries that a table can have.
+
 
 def head_size(note_count, segment_count):
     return 24 + 52 * note_count + 24 * segment_count

@@ -2,11 +2,9 @@
 """One machine can't fill the memory so far that engineers are shut out."""
 import shutil
 
-from dump_format import dump
+from dump_format import FULL, dump
 from filling import check_full_server, fill
 from harness import download, is_held_back, masks, send, server, set_up, strip_again, upload
-
-FULL = 65_536
 
 count = check_full_server("256M")
 assert count >= 8000, count

@@ -4,10 +4,9 @@ import concurrent.futures
 import random
 import time
 
-from dump_format import dump, head, head_size
+from dump_format import FULL, dump, head, head_size
 from harness import download, is_held_back, move_to_viewer, send, server, set_up, strip_again, upload
 
-FULL = 65_536
 owners = [b"%032d" % i for i in range(400)]
 notes = [(owners[i % 400], i, b"note %d" % i) for i in range(FULL)]
 segments = [(i << 12, b"segment %d" % i) for i in range(FULL)]

@@ -1,24 +1,12 @@
 #!/usr/bin/env python3
 """The largest dump is held back, stripped again and moved, within a request's usual memory limit."""
-import hashlib
-import os
 import pathlib
-import shutil
-import sys
 import time
 
-from dump_format import head, head_size
-from harness import FORM_END, FORM_START, begin_upload, download, end_upload, is_held_back
-from harness import move_to_viewer, send, server, set_up, strip_again, wait_until
+from harness import is_held_back, move_to_viewer, send, server, set_up, strip_again, wait_until
+from largest import hash_of_download, skip_without_disk, upload_largest
 
-if shutil.disk_usage(".").free < 16 << 30:
-    pathlib.Path(os.environ["SKIP_FILE"]).write_text("it needs 16 GiB of free disk")
-    sys.exit()
-
-size = (4 << 30) - len(FORM_START) - len(FORM_END)
-secret, start = b"auxv-token", head_size(1, 1)
-memory_size = size - start - len(secret)
-block = os.urandom(1_000_003)
+skip_without_disk(16)
 
 
 def bytes_stored():
@@ -27,23 +15,14 @@ def bytes_stored():
 
 with server():
     token, key = set_up([])
-    connection = begin_upload(key, size)
-    segment = (0x1000, start + len(secret), memory_size)
-    connection.send(head([(b"CORE", 6, start, len(secret))], [segment]) + secret)
-    expected = hashlib.sha256(head([], [(0x1000, head_size(0, 1), memory_size)]))
-    for at in range(0, memory_size, len(block)):
-        chunk = block[: memory_size - at]
-        connection.send(chunk)
-        expected.update(chunk)
-    status, record = end_upload(connection)
-    assert status == 201, record
+    record, stripped_hash = upload_largest(key, b"CORE", 6, b"auxv-token")
 
     send("PUT", "/apps/editor", token, {"rules": [{"type": 6}]})
     assert is_held_back(token, record)
 
     began = time.monotonic()
     stripped = strip_again(token, record)
-    assert stripped["sha256"] == expected.hexdigest(), stripped
+    assert stripped["sha256"] == stripped_hash, stripped
     print(f"stripping took {time.monotonic() - began:.1f} s")
 
     began = time.monotonic()
@@ -55,8 +34,5 @@ with server():
     assert moved == dict(stripped, app="viewer", rules_version=1), moved
     print(f"moving took {time.monotonic() - began:.1f} s")
 
-    received, response = hashlib.sha256(), download(token, moved)
-    while chunk := response.read(1 << 20):
-        received.update(chunk)
-    assert received.digest() == expected.digest()
+    assert hash_of_download(token, moved) == stripped_hash
     wait_until(lambda: bytes_stored() < 5 << 30, "an old file is still there")
