@@ -12,7 +12,8 @@ import server/http { SignedIn }
 import server/rules
 import server/saved_state
 import ./incoming { Source }
-import ./state { blobs_folder, database, DraftId, State }
+import ./state { database, DraftId, State }
+import ./store_layout
 
 const sweep_interval = 10s
 
@@ -66,12 +67,12 @@ pub fn create<T: Copy + Owned>(
   }
 }
 
-// server/attachments doesn't say what it calls a file, so this sees it being created.
+// Tells `Drafts` the name of each file that the store creates.
 type DraftDisk { id: DraftId }
 
 DraftDisk is Disk {
   fn open(self, at: At, mode: OpenMode, access: FileAccess) -> Disk.open {
-    if mode is :create_new and at is :below(_, name) { Drafts.add(@id, name.utf8_lossy()) }
+    if store_layout.name_created_by(at, mode) is some(name) { Drafts.add(@id, name) }
     Disk.open(at, mode, access)
   }
 
@@ -119,9 +120,7 @@ fn sweep() {
   ended = Drafts.ended()
   if ended.is_empty() { return }
 
-  // The store removes a file's mark once it has saved the file or deleted it.
-  folder = blobs_folder()
-  marks = Set.of(io.list_names("{folder}/-unfinished"))
+  marks = store_layout.marked_names()
   for (name, _) in ended {
     if not marks.has(name) { Drafts.forget(name) }
   }
@@ -131,8 +130,8 @@ fn sweep() {
 
   saved = saved_among(Set.of(left.map(((_, id)) => id)))
   for (name, id) in left {
-    if not saved.has(id) { io.remove("{folder}/{name}") }
-    io.remove("{folder}/-unfinished/{name}", durable: false)
+    if not saved.has(id) { store_layout.remove_file(name) }
+    store_layout.remove_mark(name)
     Drafts.forget(name)
   }
 }

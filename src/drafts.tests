@@ -1,9 +1,8 @@
 // However a request ends, a server that keeps running soon has just the stored dumps' files.
-import io
 import server/scenarios { start, stored_rows, wait }
 import ./scenes {
-  count_dump_files, crash, download, ids_under, move_to, send_dump, set_up, strip_again,
-  stripped_crash, with_server,
+  count_dump_files, count_unfinished_marks, crash, download, ids_under, move_to, send_dump, set_up,
+  strip_again, stripped_crash, with_server,
 }
 
 with scenarios
@@ -27,7 +26,7 @@ test "within a minute of any failure, and with no restart, only stored dumps hav
     })
 
     wait(1m)
-    expect io.list_names("data/blobs/-unfinished").is_empty()
+    expect count_unfinished_marks() == 0
     file_count = count_dump_files()
 
     // A save whose outcome was unknown may show up only now, and has to have kept its file.
@@ -49,9 +48,9 @@ test "a sweep spares an upload that's still on its way, and a dump whose mark wa
     memory = "slow ".repeat(1_000)
     (marked, slow) = simulate(replay: replay, () => {
       first = send_dump(rig, crash())
-      expect io.list_names("data/blobs/-unfinished").size == 1
+      expect count_unfinished_marks() == 1
       second = send_dump(rig.with_slow_body(45s).with_timeout(1m), crash(memory))
-      expect io.list_names("data/blobs/-unfinished").is_empty()
+      expect count_unfinished_marks() == 0
       (first, second)
     })
 

@@ -22,7 +22,8 @@ import ./memory { MemoryLimit }
 import ./moves
 import ./restripping
 import ./rooms { Ledger, Rooms }
-import ./state { database, DataFolder, State }
+import ./state { database, State }
+import ./store_layout { DataFolder }
 import ./stored_file { OpenTickets, ReadingPort, Tickets }
 import ./uploads
 
@@ -48,12 +49,12 @@ claim never uses files except [
   saved_state.Database.attend,
   http.serve,
   io.sync,
-  state.remove_empty_files,
+  store_layout.remove_empty_files,
   drafts.sweep,
 ]
 
 // Every dump's file is written as a draft, so it's swept up if it's left behind.
-claim never uses attachments.create except [drafts.create, state.keep_placeholder_file]
+claim never uses attachments.create except [drafts.create, store_layout.keep_placeholder_file]
 
 // Only the server's own reading issues tickets or calls that port. It reads just to check a dump,
 // search it or rewrite it, and none of those can send what it reads.
@@ -121,8 +122,8 @@ pub fn serve(files: attachments.Options, memory_limit: Size) {
       Drafts = KnownDrafts(),
       Tickets = OpenTickets() {
     members.add_admin_from_env("ADMIN_NAME", "ADMIN_PASSWORD", database)
-    state.keep_placeholder_file()
-    state.remove_empty_files() catch e { Log.line("couldn't look for empty files: {e}") }
+    store_layout.keep_placeholder_file()
+    store_layout.remove_empty_files() catch e { Log.line("couldn't look for empty files: {e}") }
     cores.each(config.core_count(port), _ => {
       http.serve(
         host,

@@ -12,7 +12,8 @@ import ./dumps { DumpView }
 import ./intake { Intake, would_change }
 import ./memory
 import ./note_rules { Rule, is_forbidden }
-import ./state { database, sync_unfinished_marks, App, DraftId, Dump, Name, State }
+import ./state { database, App, DraftId, Dump, Name, State }
+import ./store_layout { sync_unfinished_marks }
 import ./stored_file { Reader }
 import ./tally { Tally }
 

@@ -170,6 +170,13 @@ pub fn ids_under(app: Str, engineer: TestClient, query: Str = "") -> List<Text> 
   List.filled_by(page.int_at("dumps.size"), place => page.text_at("dumps.{place}.id"))
 }
 
+// From here on, the helpers rely on what store_layout.stet says of the store's files.
+
+pub fn count_unfinished_marks() -> Int {
+  names = io.list_names("data/blobs/-unfinished") catch e { panic("{e}") }
+  names.size
+}
+
 // This counts empty and unfinished files too, but not the store's own or the placeholder.
 pub fn count_dump_files() -> Int {
   names = io.list_names("data/blobs") catch e { panic("{e}") }

@@ -1,8 +1,5 @@
 // The stored data, and the rules that every change to it has to follow.
-import io
-import settings
 import server/attachments
-import server/rules
 import server/saved_state { Tx }
 import server/store
 import ./note_rules { Rules }
@@ -72,7 +69,7 @@ pub data Dump {
   draft: DraftId? = none,
 }
 
-data Placeholder { file: attachments.File }
+pub data Placeholder { file: attachments.File }
 
 pub type State {
   pub apps: store.Table<Text, App> = store.Table(),
@@ -87,8 +84,8 @@ pub type State {
   // It's here so that a sweep has something to write, as drafts.stet explains.
   pub sweep_count: Int = 0,
 
-  // One empty file, which `keep_placeholder_file` explains.
-  placeholder: store.Table<Text, Placeholder> = store.Table(),
+  // One empty file, which store_layout.stet explains.
+  pub placeholder: store.Table<Text, Placeholder> = store.Table(),
 }
 
 pub State is store.Tables
@@ -116,47 +113,6 @@ pub fn State.move_dump(edit self, from: Str, to: Str, id: Str, dump: Dump) {
 pub fn State.remove_dump(edit self, app: Str, id: Str) { @dumps.remove((app, id)) }
 
 pub const database = saved_state.Database<State>.new()
-
-// When the store opens, it deletes the files that a crash left without a row. But it can leave them
-// if no row holds any file, as after a crash in the very first upload. So one row always holds one.
-pub fn keep_placeholder_file() {
-  if database.state().placeholder.has("empty") { return }
-
-  attachments.create(
-    rules.no_caller(),
-    "",
-    database.upload_folder(),
-    0,
-    () => none,
-    database,
-    (state, _, file) => { state.placeholder.put("empty", Placeholder { file }) },
-  )
-}
-
-pub data DataFolder { path: Path }
-
-pub fn blobs_folder() -> Path { "{settings.Given<DataFolder>.get().path}/blobs" }
-
-// The store deletes a file that has no row only if it finds that file's mark in this folder. It
-// doesn't sync the mark until the file is whole, so a power cut could lose the mark and leave the
-// dump on the disk for good. Call this once the file has been made, and before it gets any bytes.
-pub fn sync_unfinished_marks() {
-  io.sync("{blobs_folder()}/-unfinished") catch e { fail e.no_effect_error() }
-}
-
-// A power cut that comes before that sync can still leave a file with no mark, but only an empty
-// one. A finished file is never empty, since it has a trailer. Call this before serving.
-pub fn remove_empty_files() {
-  folder = blobs_folder()
-  for name in io.list_names(folder) {
-    if name.starts_with("-") { continue }  // It's the store's own.
-
-    path: Path = "{folder}/{name}"
-    if io.stat_no_follow(path) is some(stat) and stat.kind is :file and stat.size == 0 {
-      io.remove(path)
-    }
-  }
-}
 
 pub State is saved_state.Stored {
   keeps_members = true

@@ -12,7 +12,8 @@ import ./dumps
 import ./intake { Intake }
 import ./memory
 import ./rooms { Party }
-import ./state { database, sync_unfinished_marks, App, Dump, Label, Name, State }
+import ./state { database, App, Dump, Label, Name, State }
+import ./store_layout { sync_unfinished_marks }
 import ./tally { Tally }
 
 const max_upload_size = 4 << 30
