@@ -4,6 +4,7 @@
 import error
 import ./container { BadHeader, EntryId, Head, has_usable_header, is_head_of }
 import ./incoming { Incoming, Source }
+import ./memory
 import ./note_rules { Rule, is_forbidden }
 import ./rooms { Budget, Room }
 import ./stripping { Stripper, has_nothing_to_mask, is_stripped }
@@ -37,12 +38,6 @@ spec fn Intake.is_clean_so_far(self, rules: [Rule]) -> Bool {
     and has_nothing_to_mask(@upload.received, @stripper.original, rules)
 }
 
-// The most memory that a stream was measured to need for its tables, and for finding its masks.
-// That's twice what it keeps, since a call of the store may ask for room to copy all of it.
-pub fn table_bytes(head_size: Size, rules: [Rule]) -> Size {
-  9 * head_size + 1_100 * rules.sum(rule => rule.mask?.size else 0)
-}
-
 // `source` has to fail rather than give more than `max_size` bytes.
 pub fn Intake.start(rules: [Rule], max_size: Size, budget: Budget, source: Source) -> Intake {
   claim if succeeds { result.stripper.rules == rules and result.given == [] }
@@ -55,7 +50,7 @@ pub fn Intake.start(rules: [Rule], max_size: Size, budget: Budget, source: Sourc
   var upload = Incoming(), start = List<u8>()
   upload.fill(edit start, container.header_size, source)
   size = container.head_size(start) catch problem { fail header_error(problem, upload) }
-  room = budget.wait_for(:tables, table_bytes(size, rules))
+  room = budget.wait_for(:tables, memory.table_bytes(size, rules))
   upload.fill(edit start, size, source)
   head = container.read_head(start) catch problem { fail header_error(problem, upload) }
   if Stripper.start(head, rules, max_size) is some((fresh, head_bytes)) {

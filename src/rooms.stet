@@ -1,8 +1,9 @@
 // Makes a request wait until there's memory for it, since the runtime stops one that runs out.
+// memory.stet says how much there is, and how much each request needs.
 import error
-import runtime
 import sha256
 import tasks
+import ./memory
 
 // A request takes room for its buffers, and then for its masks and tables, once it has read how
 // large those are. They're separate pools, so the requests that are waiting for the second kind
@@ -21,9 +22,6 @@ pub data PoolSize { bytes: Size, kept_free: Size }
 pub data Budget { party: Party, buffers: PoolSize, tables: PoolSize }
 
 const max_wait = 1h
-
-// What the server holds for a request that's waiting for its buffers.
-const waiter_bytes = 128 << 10
 
 // `own` is what the party holds already, and `free` is what nobody does.
 fn may_take(bytes: Size, own: Size, free: Int, kept_free: Size) -> Bool {
@@ -53,12 +51,12 @@ const ledger_changed = tasks.Notify.new()
 // Those who wait for buffers take memory too. Returns how much of it has to come from the tables'.
 fn Ledger.overflow(self, budget: Budget) -> Size {
   buffers = @totals[Int(Pool.buffers)]
-  max(buffers.bytes + buffers.waiting * waiter_bytes - budget.buffers.bytes, 0)
+  max(buffers.bytes + buffers.waiting * memory.waiter_bytes - budget.buffers.bytes, 0)
 }
 
 // Returns false if too many are waiting, unless none of them is of this party.
 fn Ledger.join(edit self, place: Place, budget: Budget) -> Bool {
-  is_crowded = place.pool is :buffers and @overflow(budget) > budget.tables.bytes / 8 * 5
+  is_crowded = place.pool is :buffers and @overflow(budget) > memory.max_overflow(budget)
   edit line = @lines.get_or_insert((place.pool, place.party), Line {})
   if is_crowded and not line.waiting.is_empty() { return false }
 
@@ -129,23 +127,16 @@ pub fn Budget.wait_for(self, pool: Pool, bytes: Size) -> Room {
   if not is_granted { fail busy() }
 
   // Memory may be fuller than the ledger knows, as with a data folder from under a higher limit.
-  // The runtime still lets a small request run then.
-  if bytes > 6 << 20 { refuse_if_short_of(bytes) }
+  if bytes > memory.small_request_bytes { refuse_if_short_of(bytes) }
   room
 }
 
 // Fails if this much more would reach the point where the runtime stops the larger requests.
 pub fn refuse_if_short_of(bytes: Size) {
-  if not is_short_of(bytes) { return }
+  if not memory.is_short_of(bytes) { return }
 
   // The runtime's figure may be from before the last request gave up its room.
-  if tasks.sleep(50ms) is not :woke or is_short_of(bytes) { fail busy() }
-}
-
-fn is_short_of(bytes: Size) -> Bool {
-  runtime.read(:memory) is some(used)
-    and runtime.read(:memory_limit) is some(limit)
-    and used + bytes > limit / 4 * 3
+  if tasks.sleep(50ms) is not :woke or memory.is_short_of(bytes) { fail busy() }
 }
 
 fn busy() -> error.Error {

@@ -2,6 +2,7 @@
 import server/attachments
 import server/saved_state { Tx }
 import server/store
+import ./memory
 import ./note_rules { Rules }
 
 // The name of an application or a machine, which has to be easy to put in a path.
@@ -19,11 +20,6 @@ pub fn Dump.report_key(self, app: Str) -> ReportKey {
   (app, @machine, @build, @signature, @file.sha256)
 }
 
-// The most memory that a record was measured to take, with its keys in the indexes below.
-pub fn Dump.record_bytes(self, app: Str) -> Size {
-  1_200 + 5 * (@build.size + @signature.size + @machine.size) + 16 * app.size
-}
-
 // Each key but `id` begins with the application.
 pub data DumpIndexes {
   id: store.Index<Text>,
@@ -38,7 +34,7 @@ pub DumpIndexes is store.Indexes<(Text, Text), Dump> {
   fn add_keys(edit self, key: (Text, Text), dump: Dump) {
     (app, id) = key
     @id.add_unique(id)  // So the store refuses to have a dump under two applications.
-    @app.add_amount(app, dump.record_bytes(app))
+    @app.add_amount(app, memory.record_bytes(app, dump))
     @build.add((app, dump.build))
     @signature.add((app, dump.signature))
     @build_and_signature.add((app, dump.build, dump.signature))
@@ -89,10 +85,6 @@ pub type State {
 }
 
 pub State is store.Tables
-
-pub fn State.record_bytes(self) -> Size {
-  @apps.all().keys().sum(app => @dumps.sum_by(it => it.app, app))
-}
 
 // Other modules have no other way to add a dump, and main.stet lets only the upload route use it.
 pub fn State.insert_dump(edit self, app: Str, id: Str, dump: Dump) {

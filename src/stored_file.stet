@@ -15,14 +15,11 @@ import server/http { Request, SignedIn }
 import server/verbs { Verbs }
 import ./container { Head, is_head_of }
 import ./incoming { Incoming }
-import ./intake { table_bytes }
+import ./memory
 import ./rooms { Budget, Room }
 import ./state { database }
 
 const chunk_size = 256 << 10
-
-// The most that a reader, its sender and the writing of a new file were measured to hold in chunks.
-const buffer_bytes = 1 << 20
 
 // Either end waits this long for the other, which may be waiting for a slow disk.
 const max_silence = 10m
@@ -154,7 +151,7 @@ pub fn Reader.new(file: File, budget: Budget) -> Reader {
   claim before net.connect(host, port) { host == "127.0.0.1" and is_reading_port(port) }
   claim never uses net.Net.connect except [net.connect]
 
-  room = budget.wait_for(:buffers, buffer_bytes)
+  room = budget.wait_for(:buffers, memory.reader_bytes)
   token = codec.hex(Random.bytes(32))
   ticket = Ticket { hash: codec.hex(sha256.sha256(token)) }
   Tickets.add(ticket.hash, file)
@@ -222,7 +219,7 @@ pub fn read_head(file: File, budget: Budget) -> Head {
   var reader = Reader(file, budget), stored = Incoming(), start = List<u8>()
   stored.fill(edit start, container.header_size, () => reader.next())
   size = container.head_size(start) catch _ { fail unreadable() }
-  _room = budget.wait_for(:tables, table_bytes(size, []))
+  _room = budget.wait_for(:tables, memory.table_bytes(size, []))
   stored.fill(edit start, size, () => reader.next())
   container.read_head(start) catch _ { fail unreadable() }
 }

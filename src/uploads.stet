@@ -18,9 +18,6 @@ import ./tally { Tally }
 
 const max_upload_size = 4 << 30
 
-// The most that an upload was measured to hold, apart from its masks and tables.
-const buffer_bytes = 224 << 10
-
 pub fn add_routes(edit router: http.Router<Text>) {
   options = http.Options {
     caller_kinds: ["team_key"],
@@ -61,7 +58,7 @@ fn upload(caller: SignedIn<Text>, edit out: http.Stream, request: Request, app: 
     api_keys.team_of(database.members(), caller) else fail error.new(401, code: "key_revoked")
 
   budget = memory.budget_for(Party.of_machine(machine))
-  _room = budget.wait_for(:buffers, buffer_bytes)
+  _room = budget.wait_for(:buffers, memory.upload_bytes)
 
   // Without this refusal, a misspelled name would have its dumps stored with nothing stripped.
   current = database.state().apps.get(app)
@@ -139,7 +136,7 @@ fn upload(caller: SignedIn<Text>, edit out: http.Stream, request: Request, app: 
 // `earlier` counts what the form has taken without giving any of the dump. That's its text fields,
 // of which it keeps up to 1 MiB, and for which the upload took no room.
 fn receive(edit out: http.Stream, request: Request, edit earlier: Size) -> List<u8>? {
-  if earlier > 64 << 10 { rooms.refuse_if_short_of(32 << 20) }
+  if earlier > memory.small_fields_bytes { rooms.refuse_if_short_of(memory.large_fields_margin) }
   chunk = try out.next_chunk(request)
   earlier += chunk.size
   chunk
