@@ -39,16 +39,14 @@ pub locked port Drafts = KnownDrafts { add, end, ended, forget }
 
 unique type Draft { id: DraftId } cleanup Drafts.end(id)
 
-// A record has to hold both of these, or neither.
-pub data Written { file: File, draft: DraftId }
-
-// Stores a file for an application, as `attachments.create` does.
+// Stores a file for an application, as `attachments.create` does. `save` has to put the draft's
+// number in the record that gets the file.
 pub fn create<T: Copy + Owned>(
   caller: SignedIn<Text>,
   app: Str,
   max_size: Size,
   source: Source,
-  save: saved_state.EditWith<State, Written, T>,
+  save: saved_state.EditWith<State, (File, DraftId), T>,
 ) -> T {
   id = Random.bytes(8).load_le64(0)
   _draft = Draft { id }
@@ -62,7 +60,7 @@ pub fn create<T: Copy + Owned>(
       max_size,
       source,
       database,
-      (state, tx, file) => save(edit state, edit tx, Written { file, draft: id }),
+      (state, tx, file) => save(edit state, edit tx, (file, id)),
     )
   }
 }

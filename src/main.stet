@@ -25,6 +25,7 @@ import ./rooms { Ledger, Rooms }
 import ./state { database, State }
 import ./store_layout { DataFolder }
 import ./stored_file { OpenTickets, ReadingPort, Tickets }
+import ./stripped_file
 import ./uploads
 
 // So the claims of these functions cover every dump that's added or changed.
@@ -53,8 +54,9 @@ claim never uses files except [
   drafts.sweep,
 ]
 
-// Every dump's file is written as a draft, so it's swept up if it's left behind.
+// Every dump's file is written in one way, and as a draft, so it's swept up if it's left behind.
 claim never uses attachments.create except [drafts.create, store_layout.keep_placeholder_file]
+claim never uses drafts.create except [stripped_file.write]
 
 // Only the server's own reading issues tickets or calls that port. It reads just to check a dump,
 // search it or rewrite it, and none of those can send what it reads.

@@ -2,20 +2,18 @@
 // application. The route for the first is here, and moves.stet has the other.
 import error
 import io
-import server/attachments { File }
+import server/attachments
 import server/http { SignedIn }
 import server/rules
 import server/saved_state
 import server/verbs { Verbs }
-import ./drafts
 import ./dumps { DumpView }
 import ./intake { Intake, would_change }
 import ./memory
 import ./note_rules { Rule, is_forbidden }
-import ./state { database, App, DraftId, Dump, Name, State }
-import ./store_layout { sync_unfinished_marks }
+import ./state { database, App, Dump, Name, State }
 import ./stored_file { Reader }
-import ./tally { Tally }
+import ./stripped_file { StrippedFile }
 
 // With a time limit, `cpu` is for each stretch of work. With none, it would be for the whole.
 pub const job_limits = http.Options { time_limit: 24h, cpu: 5s }
@@ -51,8 +49,6 @@ fn Job.check_loss(self, notes_lost: Size, bytes_masked: Size) {
     )
   }
 }
-
-data NewFile { file: File, draft: DraftId, notes_lost: Size, bytes_masked: Size }
 
 fn strip(caller: SignedIn<Text>, app: Name, id: Str) -> DumpView {
   (dump, current) = dumps.find_with_rules(database.state(), app, id)
@@ -123,37 +119,16 @@ fn Job.rewrite(self, caller: SignedIn<Text>) -> Dump {
   budget = memory.budget_for(:rewrites)
   var old_file = Reader(@dump.file, budget)
   var intake = Intake.start(@rules(), @dump.file.blob.size, budget, () => @read(edit old_file))
-  notes_lost = intake.notes_lost()
-  @check_loss(notes_lost, intake.bytes_masked())
-
-  var is_new_file = true
-  tally = Tally(@rules())
-
-  // allow(unused-provider): The source creates no file.
-  drafts.create(
+  @check_loss(intake.notes_lost(), intake.bytes_masked())
+  stripped_file.write(
     caller,
     @to.name,
     @dump.file.blob.size,
-    () => {
-      // The store is given each of the stream's chunks, just as it came.
-      claim Intake.next.calls.size <= 1
-      claim if succeeds { last Intake.next returned next and next == result }
-
-      if replace(edit is_new_file, false) { sync_unfinished_marks() }
-      chunk = intake.next(() => @read(edit old_file))
-      @check_loss(notes_lost, intake.bytes_masked())
-      if chunk is none { tally.post(intake.bytes_masked()) }
-      chunk
-    },
-    (state, _, written) => {
-      bytes_masked = tally.collect(edit state)
-      @save(edit state, NewFile {
-        file: written.file,
-        draft: written.draft,
-        notes_lost,
-        bytes_masked,
-      })
-    },
+    @rules(),
+    edit intake,
+    () => @read(edit old_file),
+    so_far => @check_loss(so_far.notes_lost(), so_far.bytes_masked()),
+    (state, _, new) => @save(edit state, new),
   )
 }
 
@@ -183,7 +158,7 @@ spec fn Job.has_same_rules(self, state: State) -> Bool {
   state.apps.row(@from.name) == @from.app and state.apps.row(@to.name) == @to.app
 }
 
-fn Job.save(self, edit state: State, new_file: NewFile?) -> Dump {
+fn Job.save(self, edit state: State, new_file: StrippedFile?) -> Dump {
   // The change that saves it finds the file that was read, and the rules that were used.
   claim before State.replace_dump(tables, app, id, stripped) {
     app == @from.name
@@ -226,8 +201,7 @@ fn Job.save(self, edit state: State, new_file: NewFile?) -> Dump {
     is_copy = new.notes_lost == 0 and new.bytes_masked == 0
     if is_copy and new.file.sha256 != dump.file.sha256 { fail stored_file.unreadable() }
 
-    dump.file = new.file
-    dump.draft = new.draft
+    dump = new.put_in(dump, @to.app.rules_version)
     dump.notes_kept -= new.notes_lost
     dump.notes_stripped += new.notes_lost
     dump.bytes_masked += new.bytes_masked

@@ -7,14 +7,12 @@ import server/attachments
 import server/http { Request, Response, SignedIn }
 import server/saved_state { Tx }
 import server/verbs { Verbs }
-import ./drafts
 import ./dumps
 import ./intake { Intake }
 import ./memory
 import ./rooms { Party }
 import ./state { database, App, Dump, Label, Name, State }
-import ./store_layout { sync_unfinished_marks }
-import ./tally { Tally }
+import ./stripped_file { Origin, StrippedFile }
 
 const max_upload_size = 4 << 30
 
@@ -31,16 +29,15 @@ pub fn add_routes(edit router: http.Router<Text>) {
 
 fn upload(caller: SignedIn<Text>, edit out: http.Stream, request: Request, app: Name) {
   // A dump is recorded only once its whole upload has been stripped by the rules of `stripped_by`.
-  claim before add_dump(_, _, name, stripped_by, dump) {
+  claim before add_dump(_, _, name, stripped_by, _, _) {
     name == app
-      and dump.rules_version == stripped_by.rules_version
       and any Intake.next(stream) returned none { stream.has_stripped_by(stripped_by.rules) }
   }
 
   // It's filed under the machine whose key the caller has.
-  claim before add_dump(_, _, _, _, dump) {
+  claim before add_dump(_, _, _, _, from, _) {
     any api_keys.team_of(_, sender) returned team {
-      identical(sender, caller) and team == dump.machine
+      identical(sender, caller) and team == from.machine
     }
   }
 
@@ -49,8 +46,19 @@ fn upload(caller: SignedIn<Text>, edit out: http.Stream, request: Request, app: 
   claim Intake.start.calls.size <= 1
   claim before attachments.create { Intake.next never called and attachments.create never called }
 
-  // The rules that are checked are the ones that the stream is stripped by.
-  claim before next_for_store(name, stripped_by) {
+  // The store gets a chunk only if the application still has the rules that stripped it. They're
+  // looked up after the wait for the chunk, since one may be set during it.
+  claim before stripped_file.hand_over {
+    any check_rules(_, _, stripped_by) returned _ {
+      after Intake.next returned _ {
+        any saved_state.Database<State>.state returned tables {
+          tables.apps.row(app) == stripped_by
+        }
+      }
+    }
+  }
+
+  claim before check_rules(_, name, stripped_by) {
     name == app and any Intake.start(used) returned _ { used == stripped_by.rules }
   }
 
@@ -80,54 +88,25 @@ fn upload(caller: SignedIn<Text>, edit out: http.Stream, request: Request, app: 
     form.next_chunk(() => receive(edit out, request, edit bytes))
   })
 
-  notes_kept = intake.stripper.notes_kept
-  notes_stripped = intake.notes_lost()
-
-  // The file is synced before its row is saved, and is deleted if the row never is.
-  var is_new_file = true
-  tally = Tally(current.rules)
-
-  // allow(unused-provider): The source creates no file.
-  response = drafts.create(
+  origin = Origin { build, signature, machine }
+  response = stripped_file.write(
     caller,
     app,
     max_upload_size,
+    current.rules,
+    edit intake,
     () => {
-      // The store is given each of the stream's chunks, just as it came.
-      claim Intake.next.calls.size <= 1
-      claim if succeeds { last Intake.next returned next and next == result }
-
-      // It gives up on a source that keeps giving it nothing, however sound the dump is.
-      claim if succeeds and result is some(chunk) { not chunk.is_empty() }
-
-      // The rules are looked up after the wait for the chunk, since one may be set during it.
-      claim if succeeds {
-        after Intake.next returned _ {
-          any saved_state.Database<State>.state returned tables { tables.apps.row(app) == current }
-        }
-      }
-
-      if replace(edit is_new_file, false) { sync_unfinished_marks() }
-      chunk = next_for_store(app, current, edit intake, edit form, edit out, request)
-      if chunk is none { tally.post(intake.bytes_masked()) }
-      chunk
-    },
-    (state, tx, written) => {
-      rules_version = current.rules_version
-      bytes_masked = tally.collect(edit state)
-      add_dump(edit state, edit tx, app, current, Dump {
-        build,
-        signature,
-        machine,
-        received_at: tx.now,
-        rules_version,
-        notes_kept,
-        notes_stripped,
-        bytes_masked,
-        file: written.file,
-        draft: written.draft,
+      // Much may arrive that gives the store nothing, such as the rest of the form, and a file that
+      // was stripped by old rules mustn't stay on the disk meanwhile.
+      var bytes: Size = 0
+      form.next_chunk(() => {
+        arrived = receive(edit out, request, edit bytes)
+        check_rules(database.state(), app, current)
+        arrived
       })
     },
+    _ => check_rules(database.state(), app, current),
+    (state, tx, new) => add_dump(edit state, edit tx, app, current, origin, new),
   )
 
   out.send(response)
@@ -147,31 +126,6 @@ fn label_in(edit form: multipart.Reader, name: Str) -> Label {
   error.check_field(name, Label.of(text), "must have 1 to 1,000 bytes")
 }
 
-// Returns the stripped dump's next bytes, unless the rules have changed.
-fn next_for_store(
-  app: Str,
-  stripped_by: App,
-  edit intake: Intake,
-  edit form: multipart.Reader,
-  edit out: http.Stream,
-  request: Request,
-) -> List<u8>? {
-  // Much may arrive that gives the store nothing, such as the rest of the form, and a file that was
-  // stripped by old rules mustn't stay on the disk meanwhile.
-  chunk = intake.next(() => {
-    var bytes: Size = 0
-    form.next_chunk(() => {
-      arrived = receive(edit out, request, edit bytes)
-      check_rules(database.state(), app, stripped_by)
-      arrived
-    })
-  })
-
-  // This chunk may have arrived earlier, with the head.
-  check_rules(database.state(), app, stripped_by)
-  chunk
-}
-
 fn check_rules(state: State, app: Str, stripped_by: App) {
   claim succeeds == (state.apps.row(app) == stripped_by)
 
@@ -183,10 +137,26 @@ fn check_rules(state: State, app: Str, stripped_by: App) {
   }
 }
 
-fn add_dump(edit state: State, edit tx: Tx, app: Str, stripped_by: App, dump: Dump) -> Response {
+fn add_dump(
+  edit state: State,
+  edit tx: Tx,
+  app: Str,
+  stripped_by: App,
+  origin: Origin,
+  new: StrippedFile,
+) -> Response {
   // The application has those very rules in the change that adds the record.
   claim before State.insert_dump(tables, name, _, inserted) {
-    name == app and identical(inserted, dump) and tables.apps.row(app) == stripped_by
+    name == app
+      and tables.apps.row(app) == stripped_by
+      and inserted.rules_version == stripped_by.rules_version
+      and (inserted.build, inserted.signature, inserted.machine)
+        == (origin.build, origin.signature, origin.machine)
+      and (inserted.notes_kept, inserted.notes_stripped, inserted.bytes_masked)
+        == (new.notes_kept, new.notes_lost, new.bytes_masked)
+      and inserted.file == new.file
+      and inserted.draft == new.draft
+      and inserted.received_at == (old tx).now
   }
 
   // A repeat gives a stored dump its own file, which has the same hash, and changes no count.
@@ -194,27 +164,27 @@ fn add_dump(edit state: State, edit tx: Tx, app: Str, stripped_by: App, dump: Du
     name == app
       and tables.apps.row(app) == stripped_by
       and tables.dumps.row((app, id)) is some(first)
-      and first.report_key(app) == dump.report_key(app)
-      and renewed
-        == Dump { ..first, rules_version: dump.rules_version, file: dump.file, draft: dump.draft }
+      and first.report_key(app)
+        == (app, origin.machine, origin.build, origin.signature, new.file.sha256)
+      and renewed == Dump {
+        ..first,
+        rules_version: stripped_by.rules_version,
+        file: new.file,
+        draft: new.draft,
+      }
   }
 
   // An upload is never answered and then thrown away.
   claim if succeeds { State.insert_dump called or State.replace_dump called }
 
   check_rules(state, app, stripped_by)
+  dump = new.new_record(origin, tx.now, stripped_by.rules_version)
 
   // A reporter that got no reply sends the dump again. The stored file may have been damaged since,
   // and only reading all of it could tell, so the new one always takes its place.
   oldest_alike = state.dumps.all_with_key(it => it.report, dump.report_key(app)).limit(1).to_list()
   if oldest_alike.first() is some(((_, first_id), first)) {
-    renewed = Dump {
-      ..first,
-      rules_version: dump.rules_version,
-      file: dump.file,
-      draft: dump.draft,
-    }
-
+    renewed = new.put_in(first, stripped_by.rules_version)
     state.replace_dump(app, first_id, renewed)
     return http.json_of(200, dumps.view(app, first_id, renewed))
   }
