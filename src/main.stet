@@ -32,7 +32,8 @@ import ./uploads
 claim never uses State.insert_dump except [uploads.add_dump]
 claim never uses State.replace_dump except [uploads.add_dump, restripping.Job.save]
 claim never uses State.move_dump except [restripping.Job.save]
-claim never uses uploads.add_dump except [uploads.upload]
+claim never uses uploads.add_dump except [uploads.store_dump]
+claim never uses uploads.store_dump except [uploads.upload]
 claim never uses restripping.Job.save except [restripping.Job.run]
 
 // And these cover every dump that's sent, to an engineer or through the second port.

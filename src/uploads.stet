@@ -1,18 +1,19 @@
 // The route by which a machine's reporter uploads a dump.
 import error
 import io
-import multipart
 import server/api_keys
 import server/attachments
 import server/http { Request, Response, SignedIn }
 import server/saved_state { Tx }
 import server/verbs { Verbs }
 import ./dumps
+import ./incoming { Source }
 import ./intake { Intake }
 import ./memory
-import ./rooms { Party }
-import ./state { database, App, Dump, Label, Name, State }
+import ./rooms { Budget, Party, Room }
+import ./state { database, App, Dump, Name, State }
 import ./stripped_file { Origin, StrippedFile }
+import ./upload_form { UploadForm }
 
 const max_upload_size = 4 << 30
 
@@ -28,102 +29,93 @@ pub fn add_routes(edit router: http.Router<Text>) {
 }
 
 fn upload(caller: SignedIn<Text>, edit out: http.Stream, request: Request, app: Name) {
-  // A dump is recorded only once its whole upload has been stripped by the rules of `stripped_by`.
-  claim before add_dump(_, _, name, stripped_by, _, _) {
-    name == app
-      and any Intake.next(stream) returned none { stream.has_stripped_by(stripped_by.rules) }
-  }
-
-  // It's filed under the machine whose key the caller has.
-  claim before add_dump(_, _, _, _, from, _) {
-    any api_keys.team_of(_, sender) returned team {
-      identical(sender, caller) and team == from.machine
+  // It's filed under the application in the path, and the machine whose key the caller has.
+  claim before store_dump(_, admitted, _, _) {
+    admitted.app == app and any api_keys.team_of(_, sender) returned team {
+      identical(sender, caller) and team == admitted.machine
     }
   }
 
-  // The store's file is the only one that's written, and it gets one stream from its first byte.
+  // The store's file is the only one that's written.
   claim never uses files except [attachments.create, saved_state.Store, io.sync]
-  claim Intake.start.calls.size <= 1
-  claim before attachments.create { Intake.next never called and attachments.create never called }
+  claim store_dump.calls.size <= 1
 
-  // The store gets a chunk only if the application still has the rules that stripped it. They're
-  // looked up after the wait for the chunk, since one may be set during it.
-  claim before stripped_file.hand_over {
-    any check_rules(_, _, stripped_by) returned _ {
-      after Intake.next returned _ {
-        any saved_state.Database<State>.state returned tables {
-          tables.apps.row(app) == stripped_by
-        }
-      }
-    }
-  }
+  (admitted, _room) = admit(caller, app)
+  var form = UploadForm.open(request, max_upload_size, () => out.next_chunk(request))
+  response = store_dump(caller, admitted, edit form, () => out.next_chunk(request))
+  out.send(response)
+}
 
-  claim before check_rules(_, name, stripped_by) {
-    name == app and any Intake.start(used) returned _ { used == stripped_by.rules }
-  }
+// An upload that has been let in. `stripped_by` is what its application had at that moment.
+data Upload { app: Text, machine: Text, stripped_by: App, budget: Budget }
 
+// Waits until there's memory for the upload, which it has for as long as the Room is kept.
+fn admit(caller: SignedIn<Text>, app: Str) -> (Upload, Room) {
   machine =
     api_keys.team_of(database.members(), caller) else fail error.new(401, code: "key_revoked")
 
   budget = memory.budget_for(Party.of_machine(machine))
-  _room = budget.wait_for(:buffers, memory.upload_bytes)
+  room = budget.wait_for(:buffers, memory.upload_bytes)
 
   // Without this refusal, a misspelled name would have its dumps stored with nothing stripped.
-  current = database.state().apps.get(app)
+  stripped_by = database.state().apps.get(app)
     else fail error.new(404, "this application has no rules yet", code: "unknown_app")
 
-  var form =
-    multipart.form(request.header("content-type"), max_files: 1, max_bytes: max_upload_size)
-  var field_bytes: Size = 0
-  part = form.next_file(() => receive(edit out, request, edit field_bytes))
-  _ = error.check_field(
-    "dump",
-    if part?.field_name == "dump" { part } else { none },
-    "has to be a file",
-  )
-  (build, signature) = (label_in(edit form, "build"), label_in(edit form, "signature"))
+  (Upload { app, machine, stripped_by, budget }, room)
+}
 
-  var intake = Intake.start(current.rules, max_upload_size, budget, () => {
-    var bytes: Size = 0
-    form.next_chunk(() => receive(edit out, request, edit bytes))
-  })
+fn store_dump(
+  caller: SignedIn<Text>,
+  admitted: Upload,
+  edit form: UploadForm,
+  body: Source,
+) -> Response {
+  // A dump is recorded only once its whole upload has been stripped by the rules of `stripped_by`.
+  claim before add_dump(_, _, app, stripped_by, from, _) {
+    app == admitted.app
+      and stripped_by == admitted.stripped_by
+      and from.machine == admitted.machine
+      and any Intake.next(stream) returned none { stream.has_stripped_by(stripped_by.rules) }
+  }
 
-  origin = Origin { build, signature, machine }
-  response = stripped_file.write(
+  // The store gets one stream, by those rules and from its first byte.
+  claim before Intake.start(used) {
+    used == admitted.stripped_by.rules and Intake.start never called
+  }
+
+  claim before attachments.create { Intake.next never called and attachments.create never called }
+
+  // It gets a chunk only if the application still has those rules. They're looked up after the wait
+  // for the chunk, since one may be set during it.
+  claim before stripped_file.hand_over {
+    after Intake.next returned _ {
+      any saved_state.Database<State>.state returned tables {
+        tables.apps.row(admitted.app) == admitted.stripped_by
+      }
+    }
+  }
+
+  Upload { app, machine, stripped_by, budget } = admitted
+  origin = Origin { build: form.build, signature: form.signature, machine }
+  var intake = Intake.start(stripped_by.rules, max_upload_size, budget, () => form.next(body))
+  stripped_file.write(
     caller,
     app,
     max_upload_size,
-    current.rules,
+    stripped_by.rules,
     edit intake,
-    () => {
-      // Much may arrive that gives the store nothing, such as the rest of the form, and a file that
-      // was stripped by old rules mustn't stay on the disk meanwhile.
-      var bytes: Size = 0
-      form.next_chunk(() => {
-        arrived = receive(edit out, request, edit bytes)
-        check_rules(database.state(), app, current)
-        arrived
-      })
-    },
-    _ => check_rules(database.state(), app, current),
-    (state, tx, new) => add_dump(edit state, edit tx, app, current, origin, new),
+    () => form.next(() => receive_unless_rules_change(admitted, body)),
+    _ => check_rules(database.state(), app, stripped_by),
+    (state, tx, new) => add_dump(edit state, edit tx, app, stripped_by, origin, new),
   )
-
-  out.send(response)
 }
 
-// `earlier` counts what the form has taken without giving any of the dump. That's its text fields,
-// of which it keeps up to 1 MiB, and for which the upload took no room.
-fn receive(edit out: http.Stream, request: Request, edit earlier: Size) -> List<u8>? {
-  if earlier > memory.small_fields_bytes { rooms.refuse_if_short_of(memory.large_fields_margin) }
-  chunk = try out.next_chunk(request)
-  earlier += chunk.size
-  chunk
-}
-
-fn label_in(edit form: multipart.Reader, name: Str) -> Label {
-  text = error.check_field(name, form.field_so_far(name), "has to come before the dump")
-  error.check_field(name, Label.of(text), "must have 1 to 1,000 bytes")
+// Much may arrive that gives the store no chunk, such as the rest of the form, and a file that was
+// stripped by old rules mustn't stay on the disk meanwhile.
+fn receive_unless_rules_change(admitted: Upload, body: Source) -> List<u8>? {
+  arrived = body()
+  check_rules(database.state(), admitted.app, admitted.stripped_by)
+  arrived
 }
 
 fn check_rules(state: State, app: Str, stripped_by: App) {
