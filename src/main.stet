@@ -30,11 +30,12 @@ import ./uploads
 
 // So the claims of these functions cover every dump that's added or changed.
 claim never uses State.insert_dump except [uploads.add_dump]
-claim never uses State.replace_dump except [uploads.add_dump, restripping.Job.save]
-claim never uses State.move_dump except [restripping.Job.save]
+claim never uses State.replace_dump except [uploads.add_dump, restripping.Strip.save]
+claim never uses State.move_dump except [moves.Move.save]
 claim never uses uploads.add_dump except [uploads.store_dump]
 claim never uses uploads.store_dump except [uploads.upload]
-claim never uses restripping.Job.save except [restripping.Job.run]
+claim never uses restripping.Strip.save except [restripping.Strip.run]
+claim never uses moves.Move.save except [moves.Move.run]
 
 // And these cover every dump that's sent, to an engineer or through the second port.
 claim never uses attachments.send except [dumps.send_unless_held_back, stored_file.send_to_reader]
@@ -67,7 +68,8 @@ claim never uses net.Net.connect except [stored_file.Reader.new]
 claim never uses stored_file.Reader.new except [
   stored_file.check_whole,
   dumps.needs_stripping,
-  restripping.Job.run,
+  restripping.Strip.run,
+  moves.Move.run,
 ]
 
 // Each application's quota. The library's default would be less than one large dump.
