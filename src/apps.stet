@@ -20,15 +20,15 @@ pub fn add_routes(edit router: http.Router<Text>) {
 
 data AppView is Json { name: Text, rules: List<Rule>, rules_version: Int }
 
-fn view(name: Str, app: App) -> AppView {
-  AppView { name, rules: app.rules, rules_version: app.rules_version }
+fn view(name: Str, rule_set: App) -> AppView {
+  AppView { name, rules: rule_set.rules, rules_version: rule_set.rules_version }
 }
 
 data AppPage is Json { apps: List<AppView>, next: Text? }
 
 fn list(_: SignedIn<Text>, request: Request, paging: Paging) -> AppPage {
   database.read(request, state => {
-    page = state.apps.all().page(paging.from, paging.limit, (name, app) => some(view(name, app)))
+    page = state.apps.all().page(paging.from, paging.limit, (name, it) => some(view(name, it)))
     AppPage { apps: page.items, next: page.next }
   })
 }
@@ -50,6 +50,6 @@ fn set_rules(caller: SignedIn<Text>, request: Request, app: Name, new: NewRules)
 
 // The same rules keep their version, so that sending them again doesn't turn away an upload.
 fn with_rules(current: App?, rules: Rules) -> App {
-  app = current else return App { rules, rules_version: 1 }
-  if app.rules == rules { app } else { App { rules, rules_version: app.rules_version + 1 } }
+  was = current else return App { rules, rules_version: 1 }
+  if was.rules == rules { was } else { App { rules, rules_version: was.rules_version + 1 } }
 }

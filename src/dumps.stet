@@ -140,45 +140,45 @@ fn needs_stripping(dump: Dump, current: App) -> Bool {
 
 fn send_file(_: SignedIn<Text>, edit out: http.Stream, request: Request, app: Name, id: Str) {
   // The record and the rules are from one moment, which is after the request began.
-  claim before send_unless_held_back(_, _, _, dump, current) {
+  claim before check_sendable(dump, current) {
     last saved_state.Database<State>.state returned tables
       and tables.dumps.row((app, id)) == dump
       and tables.apps.row(app) == current
   }
 
+  claim before attachments.send(_, _, file, _, _, _) {
+    last check_sendable(dump, _) returned _ and file == dump.file
+  }
+
   loop {
     (dump, current) = find_with_rules(database.state(), app, id)
-    is_sent = send_unless_held_back(
-      edit out,
-      request,
-      "{app}-{id}.cdmp",
-      dump,
-      current,
-      app,
-    ) catch e {
-      // A file that's replaced before it's opened is gone, though the dump isn't.
-      is_replaced = database.state().dumps.get((app, id))?.file != dump.file
-      if is_replaced and out.status() == 0 { continue }
-      fail e
-    }
+    {
+      check_sendable(dump, current)
 
-    if is_sent { return }
+      // That reads the whole file, and a rule that was set meanwhile has to hold it back too.
+      if database.state().apps.get(app) != current { continue }
+
+      return attachments.send(
+        request,
+        database.upload_folder(),
+        dump.file,
+        "application/octet-stream",
+        "{app}-{id}.cdmp",
+        edit out,
+      )
+    } catch e {
+      // Any refusal was about the old file, so a dump that has a new one is tried again. But a
+      // reply that has begun can't be taken back.
+      is_replaced = database.state().dumps.get((app, id))?.file != dump.file
+      if not is_replaced or out.status() != 0 { fail e }
+    }
   }
 }
 
-// Returns false, and sends nothing, if the rules changed while the file was being read.
-fn send_unless_held_back(
-  edit out: http.Stream,
-  request: Request,
-  name: Str,
-  dump: Dump,
-  current: App,
-  app: Str,
-) -> Bool {
-  claim before attachments.send(_, _, file, _, _, _) {
-    file == dump.file
-      and needs_stripping(dump, current) returned false
-      and stored_file.check_whole(file) returned _
+// Fails if the dump is held back, or its file is damaged.
+fn check_sendable(dump: Dump, current: App) {
+  claim if succeeds {
+    needs_stripping(dump, current) returned false and stored_file.check_whole(dump.file) returned _
   }
 
   if needs_stripping(dump, current) {
@@ -190,18 +190,6 @@ fn send_unless_held_back(
 
   // The store finds damage only as it sends, which is too late to change the status.
   stored_file.check_whole(dump.file, memory.budget_for(:downloads))
-  if database.state().apps.get(app) != current { return false }
-
-  attachments.send(
-    request,
-    database.upload_folder(),
-    dump.file,
-    "application/octet-stream",
-    name,
-    edit out,
-  )
-
-  true
 }
 
 fn delete(caller: SignedIn<Text>, request: Request, app: Name, id: Str) -> Response {

@@ -38,8 +38,7 @@ claim never uses restripping.Strip.save except [restripping.Strip.run]
 claim never uses moves.Move.save except [moves.Move.run]
 
 // And these cover every dump that's sent, to an engineer or through the second port.
-claim never uses attachments.send except [dumps.send_unless_held_back, stored_file.send_to_reader]
-claim never uses dumps.send_unless_held_back except [dumps.send_file]
+claim never uses attachments.send except [dumps.send_file, stored_file.send_to_reader]
 claim never uses stored_file.send_to_reader except [stored_file.add_routes]
 claim never uses http.Router.on_port except [stored_file.add_routes]
 

@@ -3,6 +3,13 @@
 // server/attachments keeps a file's name to itself, and gives up its bytes only by sending them to
 // a client. So the server is its own client, on a second port that's open only to this machine.
 // That port sends a file just for a ticket, which is random and lasts only as long as its reader.
+//
+// A file is also gone if a repeat or a strip has replaced it, or its dump was deleted or moved,
+// since its record was read. So after a failure, each route looks at the record again, and answers
+// 404 if there's none. If it has another file, they differ on purpose, and each says why:
+// - A strip is done, and answers with that record.
+// - A move begins again, unless it may have been saved.
+// - A download begins again, unless its reply has begun.
 import codec
 import error
 import net
