@@ -7,7 +7,7 @@ import server/saved_state
 import server/verbs { Verbs }
 import ./dumps { DumpView }
 import ./note_rules { Rule }
-import ./rewriting { is_rewritten_by, route_limits }
+import ./rewriting { has_stripped_all_by, is_count_of_lost_notes, route_limits }
 import ./state { database, App, Dump, Name, State }
 import ./stripped_file { StrippedFile }
 
@@ -64,7 +64,8 @@ fn plan(state: State, app: Str, id: Str, to: Str, may_strip: Bool) -> Move {
 
 // A file counts against the application that it was stored for, so a move always makes a new one.
 fn Move.run(self, caller: SignedIn<Text>) -> Dump {
-  claim before Move.save(_, _, new) { is_rewritten_by(@rules(), new) }
+  claim before Move.save { has_stripped_all_by(@rules()) }
+  claim before Move.save(_, _, new) { is_count_of_lost_notes(@rules(), new.notes_lost) }
   claim before rewriting.rewrite(_, file) { file == @dump.file and rewriting.rewrite never called }
   claim before attachments.create(_, owner) { owner == @to.app }
   claim never uses files except [rewriting.rewrite, saved_state.Store]

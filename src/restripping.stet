@@ -7,7 +7,7 @@ import server/verbs { Verbs }
 import ./dumps { DumpView }
 import ./intake { would_change }
 import ./memory
-import ./rewriting { is_rewritten_by, read_next, route_limits }
+import ./rewriting { has_stripped_all_by, is_count_of_lost_notes, read_next, route_limits }
 import ./state { database, App, Dump, Name, State }
 import ./stored_file { Reader }
 import ./stripped_file { StrippedFile }
@@ -61,7 +61,8 @@ fn Strip.is_needed(self) -> Bool {
 }
 
 fn Strip.rewrite(self, caller: SignedIn<Text>) -> Dump {
-  claim before Strip.save(_, _, new_file) { is_rewritten_by(@rule_set.rules, new_file) }
+  claim before Strip.save { has_stripped_all_by(@rule_set.rules) }
+  claim before Strip.save(_, _, new) { is_count_of_lost_notes(@rule_set.rules, new?.notes_lost) }
   claim before rewriting.rewrite(_, file) { file == @dump.file and rewriting.rewrite never called }
   claim before attachments.create(_, owner) { owner == @app }
   claim never uses files except [rewriting.rewrite, saved_state.Store]

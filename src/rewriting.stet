@@ -49,15 +49,18 @@ pub fn rewrite(
   )
 }
 
-// Whether the whole of a file has been stripped by these rules, and `new` counts as lost just the
-// notes that they name.
-pub spec fn is_rewritten_by(used: [Rule], new: StrippedFile?) -> Bool {
-  (any Intake.next(stream) returned none { stream.has_stripped_by(used) })
-    and any Intake.start returned stream {
-      notes = stream.stripper.original.notes
-      kept = notes.filter(note => not is_forbidden(used, note))
-      notes.size - kept.size == new?.notes_lost
-    }
+// Whether the whole of a file has been stripped by these rules.
+pub spec fn has_stripped_all_by(used: [Rule]) -> Bool {
+  any Intake.next(stream) returned none { stream.has_stripped_by(used) }
+}
+
+// Whether this is the number of that file's notes that the rules name.
+pub spec fn is_count_of_lost_notes(used: [Rule], notes_lost: Size?) -> Bool {
+  any Intake.start returned stream {
+    notes = stream.stripper.original.notes
+    kept = notes.filter(note => not is_forbidden(used, note))
+    notes.size - kept.size == notes_lost
+  }
 }
 
 // The check stops a job at its next chunk if the rules change, so it doesn't copy what they now
