@@ -279,8 +279,8 @@ on the last steps of saving, which are only tested.
 - A move takes the dump from one application and gives it to the other in a single save, and its
   file counts against the new one.
 - Apart from deleting it, only a strip, a move or a repeat can change a stored dump. None changes
-  its build, signature, machine or `received_at`. Its counts never go back, and its hash changes only
-  if they show a lost note or a masked byte.
+  its build, signature, machine or `received_at`. Its counts never go back, and its hash changes
+  only if they show a lost note or a masked byte.
 - Changed rules get a new version, and a dump is saved only under the current one.
 
 Every save is also checked for those last rules on records and versions, and so that no dump is
@@ -291,11 +291,11 @@ a rule would change the dump. So is what a strip or a move answers when it meets
 deletion or another engineer.
 
 ### A crash leaves no half dump and no spare file
-**This is only tested.** Simulations try kills, power cuts, a failing disk and SIGTERM during
-uploads, repeats, strips and moves, and all but SIGTERM during deletions. A script sends the built
-server real signals. Other simulations check that a server which keeps running deletes what a failed
-request leaves, and never a stored dump's file. All this relies on how Stet's store lays out its
-files, so read src/store_layout.stet before you upgrade Stet.
+**This is only tested.** Simulations try kills, power cuts and a failing disk during uploads,
+repeats, strips, moves and deletions, and SIGTERM during uploads, strips and moves. A script sends
+the built server real signals. Other simulations check that a server which keeps running deletes
+what a failed request leaves, and never a stored dump's file. All this relies on how Stet's store
+lays out its files, so read src/store_layout.stet before you upgrade Stet.
 
 ### Only the right callers get in
 **It's proved** that every route but `/login` and `/healthz` asks for a token or a key. The second
